@@ -1,0 +1,70 @@
+// The growth rates that the potter measured on her test tiles.
+
+// Whole degrees, on whichever scale the plan uses. No pottery kiln comes near the limit on either.
+pub type Temperature = Int where 0 <= it <= 3000
+
+// How fast a crystal's radius grows, in micrometers an hour.
+pub type Rate = Int where 0 <= it <= 1_000_000
+
+pub data Tile { temperature: Temperature, rate: Rate }
+
+// At least one tile, from the coolest to the hottest.
+pub type Tiles { pub readonly all: List<Tile> } where all.size > 0, is_rising(all)
+
+fn is_rising(tiles: [Tile]) -> Bool {
+  every i in 0..tiles.size {
+    every j in i + 1..tiles.size { tiles[i].temperature < tiles[j].temperature }
+  }
+}
+
+// Returns none if there are no tiles, or if two share a temperature.
+pub fn Tiles.of(tiles: [Tile]) -> Tiles? {
+  all = tiles.sorted_by(tile => tile.temperature)
+  if all.is_empty() or not is_rising(all) { return none }
+  Tiles { all }
+}
+
+pub fn Tiles.coolest(self) -> Temperature {
+  claim every tile in @all { result <= tile.temperature }
+  claim any tile in @all { result == tile.temperature }
+
+  @all[0].temperature
+}
+
+pub fn Tiles.hottest(self) -> Temperature {
+  claim every tile in @all { result >= tile.temperature }
+  claim any tile in @all { result == tile.temperature }
+
+  @all[@all.size - 1].temperature
+}
+
+// Reads the rate off a straight line between the tiles on either side. Returns none beyond the
+// coolest or the hottest tile.
+pub fn Tiles.rate_at(self, temperature: Temperature) -> Rate? {
+  claim (result is not none) == (@coolest() <= temperature <= @hottest())
+  claim every tile in @all {
+    if tile.temperature == temperature { result == tile.rate }
+  }
+
+  // No rate is faster or slower than both of the tiles that it lies between.
+  claim every i in 1..@all.size {
+    if @all[i - 1].temperature < temperature < @all[i].temperature {
+      result is some(rate)
+        and min(@all[i - 1].rate, @all[i].rate) <= rate <= max(@all[i - 1].rate, @all[i].rate)
+    }
+  }
+
+  index = try @all.find_where(tile => tile.temperature >= temperature)
+  hotter = @all[index]
+  if hotter.temperature == temperature { return hotter.rate }
+  if index == 0 { return none }
+  between(@all[index - 1], hotter, temperature)
+}
+
+fn between(cooler: Tile, hotter: Tile, temperature: Temperature) -> Rate {
+  require cooler.temperature < temperature < hotter.temperature
+  claim min(cooler.rate, hotter.rate) <= result <= max(cooler.rate, hotter.rate)
+
+  rise = (hotter.rate - cooler.rate) * (temperature - cooler.temperature)
+  cooler.rate + rise / (hotter.temperature - cooler.temperature)
+}
