@@ -1,0 +1,129 @@
+// Follows the kiln's schedule, and works out how far a crystal grows in each part of it.
+//
+// Every crystal shares the kiln, so one number, the *reach*, says how far growth has got. It's the
+// radius in nanometers of a crystal that started first and has met nothing.
+import ./tiles { Rate, Temperature, Tiles }
+
+pub const ms_per_hour = 3_600_000
+pub const nm_per_mm = 1_000_000
+
+pub type DegreesPerHour = Int where 1 <= it <= 100_000
+pub type HoldMs = Int where 0 <= it <= 1000 * ms_per_hour
+
+pub type Action =
+  | hold(HoldMs)
+  | ramp(to: Temperature, pace: DegreesPerHour)
+  | melt(to: Temperature, pace: DegreesPerHour)  // A ramp that leaves the glaze molten and bare.
+
+// `line` is the step's place in the plan, by which the report names it.
+pub data Step { line: Int, action: Action }
+pub data Schedule { start: Temperature, steps: List<Step> }
+
+// A hold, or a part of a ramp that passes no tile's temperature, so that its rate changes steadily.
+pub data Span {
+  line: Int,
+  from: Temperature,
+  to: Temperature,
+  begins_ms: Size,
+  length_ms: Size,
+  is_molten: Bool,
+  rates: (Rate, Rate)?,  // The rates at `from` and `to`, or none if either is unmeasured.
+  reach_before: Size,
+}
+
+pub fn Span.ends_ms(self) -> Size { @begins_ms + @length_ms }
+
+// How far the reach advances in the span's first `elapsed_ms`.
+pub fn Span.growth_after(self, elapsed_ms: Size) -> Size {
+  require elapsed_ms <= @length_ms
+  claim if @rates is none or not @is_molten { result == 0 }
+
+  // Growth is never faster than the faster of the two measured rates.
+  claim if @rates is some((first, last)) {
+    result * ms_per_hour <= max(first, last) * 1000 * elapsed_ms
+  }
+
+  (first, last) = @rates else return 0
+  if not @is_molten or elapsed_ms == 0 { return 0 }
+  latest = first + (last - first) * elapsed_ms / @length_ms
+  (first + latest) * 1000 * elapsed_ms / (2 * ms_per_hour)
+}
+
+pub fn Span.growth(self) -> Size { @growth_after(@length_ms) }
+pub fn Span.reach_after(self) -> Size { @reach_before + @growth() }
+
+// A span has rates just when the tiles cover all of it, and they're the tiles' own.
+spec fn is_honest(span: Span, tiles: Tiles) -> Bool {
+  is_covered =
+    tiles.coolest() <= min(span.from, span.to) and max(span.from, span.to) <= tiles.hottest()
+  match span.rates {
+    some((first, last)) =>
+      is_covered and tiles.rate_at(span.from) == first and tiles.rate_at(span.to) == last
+    none => not is_covered
+  }
+}
+
+pub type Firing { pub readonly tiles: Tiles, pub readonly spans: List<Span> }
+  claim every span in @spans { is_honest(span, @tiles) }
+
+pub fn Firing.new(tiles: Tiles, schedule: Schedule) -> Firing {
+  var firing = Firing { tiles, spans: [] }, temperature = schedule.start
+  last_melt = schedule.steps.find_last_where(step => step.action is :melt(_, _))
+  for index, step in schedule.steps {
+    is_molten = index > (last_melt else -1)
+    match step.action {
+      :hold(length_ms) => if length_ms > 0 {
+        firing.add(step.line, temperature, temperature, length_ms, is_molten)
+      }
+      :ramp(to, pace) | :melt(to, pace) => while temperature != to {
+        stop = next_stop(tiles, temperature, to)
+        length_ms = (stop - temperature).abs() * ms_per_hour / pace
+        firing.add(step.line, temperature, stop, length_ms, is_molten)
+        temperature = stop
+      }
+    }
+  }
+
+  firing
+}
+
+// The first tile's temperature that a ramp passes, or else its end.
+fn next_stop(tiles: Tiles, from: Temperature, to: Temperature) -> Temperature {
+  passed = if from < to {
+    tiles.all.first_where(tile => from < tile.temperature < to)
+  } else {
+    tiles.all.last_where(tile => to < tile.temperature < from)
+  }
+
+  passed?.temperature else to
+}
+
+fn Firing.add(
+  edit self,
+  line: Int,
+  from: Temperature,
+  to: Temperature,
+  length_ms: Size,
+  is_molten: Bool,
+) {
+  rates = rates_of(@tiles, from, to)
+  @spans.push(Span {
+    line,
+    from,
+    to,
+    begins_ms: @length_ms(),
+    length_ms,
+    is_molten,
+    rates,
+    reach_before: @reach(),
+  })
+}
+
+fn rates_of(tiles: Tiles, from: Temperature, to: Temperature) -> (Rate, Rate)? {
+  (try tiles.rate_at(from), try tiles.rate_at(to))
+}
+
+pub fn Firing.length_ms(self) -> Size { @spans.last().map(span => span.ends_ms()) else 0 }
+
+// The reach when the firing ends.
+pub fn Firing.reach(self) -> Size { @spans.last().map(span => span.reach_after()) else 0 }

@@ -1,0 +1,54 @@
+import ./samples { Move, Nearby, fire, fire_moves, hours }
+
+expect fire(1100, [hours(2)]).reach() == 10 * nm_per_mm
+expect fire(1100, []).reach() == 0
+
+test "a ramp grows at the mean of the rates that it passes" {
+  firing = fire(1000, [:ramp(1140, 20)])
+  expect firing.length_ms() == 7 * ms_per_hour
+  expect firing.reach() == (5 * 3 + 2 * 4) * nm_per_mm
+  expect firing.spans[0].growth_after(ms_per_hour * 5 / 2) == 5 * nm_per_mm
+}
+
+test "only the measured part of a ramp grows, in either direction" {
+  expect fire(20, [:ramp(1300, 20)]).reach() == 23 * nm_per_mm
+  expect fire(1300, [:ramp(20, 20)]).reach() == 23 * nm_per_mm
+  expect fire(each(999, 1141), [hours(10)]).reach() == 0
+}
+
+test "nothing is left from before the last melt" {
+  firing = fire(1100, [hours(3), :melt(1120, 10), hours(1), :melt(1140, 10), hours(2)])
+  expect firing.reach() == 6 * nm_per_mm
+}
+
+// The three tiles' rate in mm an hour, written out by hand.
+fn model_rate(degrees: F64) -> F64 {
+  if degrees < 1000.0 or degrees > 1140.0 { return 0.0 }
+  if degrees <= 1100.0 { 1.0 + (degrees - 1000.0) * 0.04 } else { 5.0 - (degrees - 1100.0) * 0.05 }
+}
+
+test "matches a kiln that's followed a minute at a time" (start: Nearby, moves: List<Move>) {
+  var degrees: Int = start, minutes = 0, mm = 0.0
+  for move in moves {
+    match move {
+      :wait(count) => for _ in 0..Int(count) {
+        mm += model_rate(F64(degrees)) / 60.0
+        minutes += 1
+      }
+      :go(to) | :melt_at(to) => while degrees != to {
+        change = (to - degrees).sign()
+        mm += model_rate(F64(degrees) + F64(change) / 2.0) / 60.0
+        degrees += change
+        minutes += 1
+      }
+    }
+
+    if move is :melt_at(_) { mm = 0.0 }
+  }
+
+  firing = fire_moves(start, moves)
+  expect firing.length_ms() == minutes * 60_000
+
+  // Each span rounds down to a whole nanometer.
+  expect (F64(firing.reach()) - mm * 1e6).abs() <= F64(firing.spans.size)
+}

@@ -1,0 +1,33 @@
+// Firings for the tests to share.
+import ./firing { Action, Firing, Schedule, Step, ms_per_hour }
+import ./tiles { Temperature, Tile, Tiles }
+
+// 1 mm an hour at 1000 degrees, 5 at 1100 and 3 at 1140.
+pub fn three_tiles() -> Tiles {
+  Tiles.of([
+    Tile { temperature: 1000, rate: 1000 },
+    Tile { temperature: 1100, rate: 5000 },
+    Tile { temperature: 1140, rate: 3000 },
+  ]) else panic("these are valid")
+}
+
+pub fn hours(count: Int) -> Action { :hold(count * ms_per_hour) }
+
+// Fires the three tiles' glaze. The steps are numbered from 1.
+pub fn fire(start: Temperature, actions: [Action]) -> Firing {
+  steps = List.filled_by(actions.size, index => Step { line: index + 1, action: actions[index] })
+  Firing.new(three_tiles(), Schedule { start, steps })
+}
+
+// A step for generated schedules, which stays near the tiles so that it often crosses their edges.
+pub type Nearby = Int where 990 <= it <= 1150
+pub type Move = wait(u8) | go(Nearby) | melt_at(Nearby)
+
+// A wait is in minutes, and every ramp takes a minute a degree.
+pub fn fire_moves(start: Nearby, moves: [Move]) -> Firing {
+  fire(start, moves.map(move => match move {
+    :wait(minutes) => Action.hold(Int(minutes) * 60_000)
+    :go(to) => Action.ramp(to, 60)
+    :melt_at(to) => Action.melt(to, 60)
+  }))
+}
