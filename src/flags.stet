@@ -1,0 +1,48 @@
+// Finds the stretches of a firing that the test tiles say nothing about.
+import ./firing { Firing, Span }
+import ./tiles { Temperature }
+
+pub type Side = too_cool | too_hot
+
+// A run of unmeasured spans on one side of the tiles. `first` and `last` index the firing's spans.
+pub data Flag { side: Side, first: Size, last: Size }
+
+pub fn find_flags(firing: Firing) -> List<Flag> {
+  // A span is flagged just when some of it is cooler or hotter than every tile.
+  claim every at, span in firing.spans {
+    is_flagged(result, at)
+      == (min(span.from, span.to) < firing.tiles.coolest()
+        or max(span.from, span.to) > firing.tiles.hottest())
+  }
+
+  var flags = List<Flag>()
+  for at, span in firing.spans {
+    invariant every flag in flags { flag.first <= flag.last < at }
+    invariant every done in 0..at { is_flagged(flags, done) == (firing.spans[done].rates is none) }
+
+    if span.rates is not none { continue }
+    side: Side = if min(span.from, span.to) < firing.tiles.coolest() { :too_cool } else { :too_hot }
+    if flags.last() is some(open) and open.last == at - 1 and open.side == side {
+      flags[flags.size - 1].last = at
+    } else {
+      flags.push(Flag { side, first: at, last: at })
+    }
+  }
+
+  flags
+}
+
+spec fn is_flagged(flags: [Flag], at: Int) -> Bool {
+  any flag in flags { flag.first <= at <= flag.last }
+}
+
+// The temperature that's furthest from the tiles.
+pub fn Flag.extreme(self, firing: Firing) -> Temperature {
+  temperatures = firing.spans[@first..=@last].flat_map(span => [span.from, span.to])
+  extreme = match @side {
+    :too_cool => temperatures.min()
+    :too_hot => temperatures.max()
+  }
+
+  extreme else panic("a flag has a span")
+}

@@ -1,0 +1,23 @@
+import ./samples { fire, hours }
+import ./tiles { Tile, Tiles }
+import ./firing { Schedule, Step }
+
+test "a whole firing is flagged on the way up, at the peak and on the way down" {
+  firing = fire(20, [:melt(1270, 150), hours(1), :ramp(1100, 300), hours(2), :ramp(600, 100)])
+  flags = find_flags(firing)
+  expect flags.map(flag => (flag.side, flag.extreme(firing)))
+    == [(:too_cool, 20), (:too_hot, 1270), (:too_cool, 600)]
+  expect firing.spans[flags[1].first].line == 1 and firing.spans[flags[1].last].line == 3
+}
+
+test "the tiles' own temperatures aren't flagged, and one degree beyond them is" {
+  expect find_flags(fire(1000, [hours(1), :ramp(1140, 60), hours(1)])).is_empty()
+  expect find_flags(fire(1000, [:ramp(each(999, 1141), 100_000), :ramp(1000, 60)])).size == 1
+}
+
+test "a ramp past a lone tile is flagged on each side of it" {
+  tiles = Tiles.of([Tile { temperature: 1050, rate: 2000 }]) else panic("this is valid")
+  steps: List<Step> = [Step { line: 1, action: :ramp(1100, 60) }]
+  firing = Firing.new(tiles, Schedule { start: 1000, steps })
+  expect find_flags(firing).map(flag => flag.side) == [:too_cool, :too_hot]
+}
