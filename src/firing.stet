@@ -31,6 +31,7 @@ pub data Span {
   reach_before: Size,
 }
 
+pub fn Span.is_hold(self) -> Bool { @from == @to }
 pub fn Span.ends_ms(self) -> Size { @begins_ms + @length_ms }
 
 // How far the reach advances in the span's first `elapsed_ms`.
