@@ -1,0 +1,141 @@
+// Reads the potter's plan, which has one fact or one step of the schedule on each line.
+import ./firing { Action, DegreesPerHour, HoldMs, Schedule, Step }
+import ./tiles { Rate, Temperature, Tile, Tiles }
+
+// Rates and paces are linear in the temperature, so the scale is only a label.
+pub table Scale | symbol: Str {
+  celsius       | "°C"
+  fahrenheit    | "°F"
+}
+
+pub data Plan { scale: Scale, tiles: Tiles, schedule: Schedule }
+
+// A mistake in the plan. `line` is none if something is missing from it.
+pub data Mistake { line: Int?, message: Text }
+
+// The ways to write each kind of line.
+table Keyword | usage: Str {
+  degrees     | "`degrees C` or `degrees F`"
+  tile        | "`tile 1080 grows 3.5 mm/h`"
+  start       | "`start 20`"
+  melt        | "`melt 1270 at 150/h`"
+  ramp        | "`ramp 1080 at 200/h`"
+  hold        | "`hold 45 min` or `hold 1.5 h`"
+}
+
+// What the lines so far have said.
+type Draft {
+  scale: Scale? = none,
+  start: Temperature? = none,
+  tiles: List<Tile> = [],
+  steps: List<Step> = [],
+}
+
+// What's wrong with one line.
+type Complaint { message: Text }
+
+pub fn parse(text: Str) -> Plan {
+  var draft = Draft {}
+  for index, line in text.trim_prefix("\u{feff}").lines() {
+    (before_comment, _) = line.cut('#')
+    draft.read_line(index + 1, before_comment.words().list()) catch complaint {
+      fail Mistake { line: index + 1, message: complaint.message }
+    }
+  }
+
+  tiles = Tiles.of(draft.tiles) else fail missing(:tile)
+  start = draft.start else fail missing(:start)
+  if draft.steps.is_empty() { fail missing(:hold) }
+  Plan { scale: draft.scale else :celsius, tiles, schedule: Schedule { start, steps: draft.steps } }
+}
+
+fn missing(keyword: Keyword) -> Mistake {
+  Mistake { line: none, message: "the plan needs a line such as {keyword.usage}" }
+}
+
+fn Draft.read_line(edit self, line: Int, words: [Str]) {
+  match words {
+    [] => {}
+    ["degrees", "C"] => set_once(edit @scale, :celsius, :degrees)
+    ["degrees", "F"] => set_once(edit @scale, :fahrenheit, :degrees)
+    ["tile", at, "grows", rate, "mm/h"] => @add_tile(read_temperature(at), read_rate(rate))
+    ["start", at] => set_once(edit @start, read_temperature(at), :start)
+    ["melt", to, "at", pace] => @add_step(line, :melt(read_temperature(to), read_pace(pace)))
+    ["ramp", to, "at", pace] => @add_step(line, :ramp(read_temperature(to), read_pace(pace)))
+    ["hold", count, "min"] => @add_step(line, :hold(read_hold(count, 60)))
+    ["hold", count, "h"] => @add_step(line, :hold(read_hold(count, 3600)))
+    [first, ..] => fail misshapen(first)
+  }
+}
+
+fn misshapen(first_word: Str) -> Complaint {
+  if Keyword.from_name(first_word) is some(keyword) {
+    return Complaint { message: "write this line as {keyword.usage}" }
+  }
+
+  known = Keyword.all.map(keyword => keyword.name).join(", ")
+  Complaint { message: "a line can't begin with `{first_word}`, only with one of: {known}" }
+}
+
+fn set_once<T>(edit slot: T?, take value: T, keyword: Keyword) {
+  if slot is not none {
+    fail Complaint { message: "the plan already has a `{keyword.name}` line" }
+  }
+
+  slot = value
+}
+
+fn Draft.add_tile(edit self, temperature: Temperature, rate: Rate) {
+  if @tiles.any(tile => tile.temperature == temperature) {
+    fail Complaint { message: "there's already a tile at {temperature}: give one rate for both" }
+  }
+
+  @tiles.push(Tile { temperature, rate })
+}
+
+fn Draft.add_step(edit self, line: Int, action: Action) {
+  if @start is none {
+    fail Complaint { message: "a `start` line has to come before the steps" }
+  }
+
+  @steps.push(Step { line, action })
+}
+
+fn expected(what: Str, word: Str) -> Complaint {
+  Complaint { message: "expected {what}, but found `{word}`" }
+}
+
+fn read_temperature(word: Str) -> Temperature {
+  if word.to_int() is some(degrees) and Temperature.of(degrees) is some(temperature) {
+    return temperature
+  }
+
+  fail expected("whole degrees from 0 to 3000", word)
+}
+
+fn read_pace(word: Str) -> DegreesPerHour {
+  if word.strip_suffix("/h") is some(digits)
+      and digits.to_int() is some(degrees)
+      and DegreesPerHour.of(degrees) is some(pace) {
+    return pace
+  }
+
+  fail expected("whole degrees an hour from 1/h to 100000/h", word)
+}
+
+type Thousandths = Decimal(3)
+
+// Reads a number of up to three decimal places, and returns it times a thousand.
+fn read_thousandths(word: Str, low: Int, high: Int, what: Str) -> Int {
+  if Thousandths.read(word) is some(number) and low * 1000 <= number.units <= high * 1000 {
+    return number.units
+  }
+
+  fail expected("{what} from {low} to {high}, with at most 3 decimal places", word)
+}
+
+fn read_rate(word: Str) -> Rate { read_thousandths(word, 0, 1000, "mm an hour") }
+
+fn read_hold(word: Str, unit_seconds: Int) -> HoldMs {
+  read_thousandths(word, 0, 1000 * 3600 / unit_seconds, "a time") * unit_seconds
+}

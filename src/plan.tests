@@ -1,0 +1,74 @@
+const smallest = "tile 1050 grows 2 mm/h\nstart 1050\nhold 1 h\n"
+
+test "reads each kind of line, with comments, blank lines and a Windows editor's marks" {
+  plan = parse(
+    "\u{feff}# Mine\r\ndegrees F\r\n\r\ntile 2000 grows 0.125 mm/h # thin\r\n\ttile 1900  grows 3 mm/h\r\n"
+      + "start 70\r\nmelt 2300 at 270/h\r\nhold 10 min\r\nramp 1950 at 9999/h\r\nhold 1.5 h"
+  )
+  expect plan.scale == :fahrenheit
+  expect plan.tiles.all.map(tile => (tile.temperature, tile.rate)) == [(1900, 3000), (2000, 125)]
+  expect plan.schedule.start == 70
+  expect plan.schedule.steps.map(step => (step.line, step.action))
+    == [(7, :melt(2300, 270)), (8, :hold(600_000)), (9, :ramp(1950, 9999)), (10, :hold(5_400_000))]
+}
+
+expect parse(smallest).scale == :celsius
+
+// The message for one more line after the smallest plan.
+fn complaint(line: Str) -> Text {
+  _ = parse(smallest + line) catch mistake {
+    expect mistake.line == smallest.lines().size + 1
+    return mistake.message
+  }
+
+  "accepted"
+}
+
+test "a mistake is refused with its line and what to write" {
+  expect complaint("hold 90") == "write this line as `hold 45 min` or `hold 1.5 h`"
+  expect complaint("soak 1 h").starts_with("a line can't begin with `soak`, only with one of: ")
+  expect complaint("start 20") == "the plan already has a `start` line"
+  expect complaint("tile 1050 grows 3 mm/h")
+    == "there's already a tile at 1050: give one rate for both"
+}
+
+test "numbers are accepted to the ends of their ranges, and refused beyond them" {
+  expect complaint(
+    each(
+      "ramp 0 at 1/h",
+      "ramp 3000 at 100000/h",
+      "hold 0 min",
+      "hold 1000 h",
+      "tile 1 grows 0 mm/h",
+      "tile 1 grows 1000 mm/h",
+    )
+  ) == "accepted"
+  expect complaint("ramp {each("-1", "3001", "10.5", "hot")} at 9/h")
+    .starts_with("expected whole degrees from")
+}
+
+test "a pace, a time or a rate out of range is refused" {
+  line = each(
+    "ramp 9 at 0/h",
+    "ramp 9 at 100001/h",
+    "ramp 9 at 50",
+    "hold -1 h",
+    "hold 1000.001 h",
+    "hold 60001 min",
+    "tile 1 grows -1 mm/h",
+    "tile 1 grows 0.0001 mm/h",
+    "tile 1 grows 99999999999999999999 mm/h",
+  )
+  expect complaint(line).starts_with("expected ")
+}
+
+test "a plan needs a tile, a start and a step, in which the start comes first" {
+  expect parse(smallest.replace("tile", "#")) fails Mistake { line: none, .. }
+  expect parse(smallest.replace("hold", "#")) fails Mistake { line: none, .. }
+  expect parse(smallest.replace("start", "#")) fails Mistake { line: some(_), .. }
+}
+
+test "damaged text is read or refused, and never panics" (position: u8, replacement: Text) {
+  at = Int(position) % smallest.size
+  _ = parse("{smallest[..at]}{replacement}{smallest[at + 1..]}") catch _ { return }
+}
