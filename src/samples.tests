@@ -1,6 +1,8 @@
-// Firings for the tests to share.
+// Firings and walls for the tests to share.
+import math { pi }
 import ./firing { Action, Firing, Schedule, Step, ms_per_hour }
 import ./tiles { Temperature, Tile, Tiles }
+import ./wall { Columns, Mug, Wall }
 
 // 1 mm an hour at 1000 degrees, 5 at 1100 and 3 at 1140.
 pub fn three_tiles() -> Tiles {
@@ -30,4 +32,10 @@ pub fn fire_moves(start: Nearby, moves: [Move]) -> Firing {
     :go(to) => Action.ramp(to, 60)
     :melt_at(to) => Action.melt(to, 60)
   }))
+}
+
+// A wall whose pixels are a millimeter wide, as nearly as a mug's diameter allows.
+pub fn small_wall(columns: Columns, rows: Int) -> Wall {
+  across = (F64(columns * 1000) / pi).round().to_int() else panic("this is finite")
+  Wall { mug: Mug { across, tall: rows * 1000 }, columns, rows }
 }

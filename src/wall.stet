@@ -1,0 +1,109 @@
+// The mug's wall, unrolled into square pixels. Its left and right edges are joined at the seam.
+import math { pi }
+
+pub type Micrometers = Int where 0 <= it <= 10_000_000
+pub type MugSize = Int where 1000 <= it <= 2_000_000  // In micrometers.
+
+// A cylinder. `across` is its diameter.
+pub data Mug { across: MugSize, tall: MugSize }
+
+// A point on the mug, measured to the right from the seam and up from the foot.
+pub data Spot { around: Micrometers, up: Micrometers }
+
+pub fn Mug.circumference(self) -> Micrometers {
+  (F64(@across) * pi).round().to_int() else panic("a mug's size is finite")
+}
+
+pub fn Mug.has(self, spot: Spot) -> Bool { spot.around <= @circumference() and spot.up <= @tall }
+
+pub type Columns = Int where 8 <= it <= 20_000
+
+// Each pixel takes about 50 bytes while the picture is made.
+pub const max_pixels = 40_000_000
+
+// Pixels are numbered as a page is read, from the rim at the left of the picture.
+pub type Pixel = Size
+
+pub data Wall { mug: Mug, columns: Columns, rows: Int } where 1 <= rows <= max_pixels
+
+// Returns none if the wall would have more than `max_pixels`.
+pub fn Wall.of(mug: Mug, columns: Columns) -> Wall? {
+  around = mug.circumference()
+  rows = max((mug.tall * columns + around / 2) / around, 1)
+  if rows * columns > max_pixels { return none }
+  Wall { mug, columns, rows }
+}
+
+pub fn Wall.size(self) -> Size { @columns * @rows }
+pub fn Wall.column_of(self, pixel: Pixel) -> Size { pixel % @columns }
+pub fn Wall.row_of(self, pixel: Pixel) -> Size { pixel / @columns }
+
+// The side of one pixel, in nanometers.
+pub fn Wall.pixel_nm(self) -> Size { @mug.circumference() * 1000 / @columns }
+
+pub fn Wall.pixel_at(self, spot: Spot) -> Pixel {
+  require @mug.has(spot)
+
+  // A full turn is back at the seam, and the foot's own edge is in the last row.
+  column = spot.around * @columns / @mug.circumference() % @columns
+  row = min((@mug.tall - spot.up) * @rows / @mug.tall, @rows - 1)
+  row * @columns + column
+}
+
+pub type Side = left | right | above | below
+
+// The pixel that touches this one. There's none past the rim or the foot.
+pub fn Wall.beside(self, pixel: Pixel, side: Side) -> Pixel? {
+  require pixel < @size()
+  claim if result is some(next) { next < @size() }
+
+  // The seam is never an edge: it joins each row's last pixel to its first.
+  claim if side == :right {
+    result is some(next)
+      and @row_of(next) == @row_of(pixel)
+      and @column_of(next) == (@column_of(pixel) + 1) % @columns
+  }
+
+  claim if side == :left {
+    result is some(next)
+      and @row_of(next) == @row_of(pixel)
+      and (@column_of(next) + 1) % @columns == @column_of(pixel)
+  }
+
+  match side {
+    :left => if @column_of(pixel) == 0 { pixel + @columns - 1 } else { pixel - 1 }
+    :right => if @column_of(pixel) == @columns - 1 { pixel + 1 - @columns } else { pixel + 1 }
+    :above => if pixel < @columns { none } else { pixel - @columns }
+    :below => if pixel + @columns >= @size() { none } else { pixel + @columns }
+  }
+}
+
+// How many columns `to` is to the right of `from`, by the shorter way around the mug.
+fn Wall.columns_between(self, from: Size, to: Size) -> Int {
+  require from < @columns, to < @columns
+  claim (from + result).floor_mod(@columns) == to
+  claim -@columns < 2 * result <= @columns
+
+  rightward = if to >= from { to - from } else { to - from + @columns }
+  if 2 * rightward > @columns { rightward - @columns } else { rightward }
+}
+
+// The shortest way from one pixel to another, in pixels.
+pub data Offset { right: Int, down: Int }
+
+pub fn Wall.offset(self, from: Pixel, to: Pixel) -> Offset {
+  Offset {
+    right: @columns_between(@column_of(from), @column_of(to)),
+    down: @row_of(to) - @row_of(from),
+  }
+}
+
+pub fn Offset.length(self) -> F64 { F64(@right * @right + @down * @down).sqrt() }
+
+// The direction, as a share of a full turn, from 0 to 1.
+pub fn Offset.turn(self) -> F64 { F64(@down).atan2(F64(@right)) / (2.0 * pi) + 0.5 }
+
+// The length of an offset in nanometers, rounded up.
+pub fn Wall.distance(self, offset: Offset) -> Size {
+  (offset.length() * F64(@pixel_nm())).ceil().to_int() else panic("a distance is finite")
+}
