@@ -1,0 +1,22 @@
+import ./samples { small_wall }
+
+fn degrees(index: Int) -> F64 { F64(index) / 360.0 }
+
+test "fibers differ, and the longest nearly keep up with the measured rate" (shape: Shape) {
+  crystal = Crystal { center: 0, born: 0, shape }
+  lags = List.filled_by(361, index => crystal.lag(degrees(index)))
+  expect lags.all(lag => 0.0 <= lag <= max_lag)
+  expect lags.any(lag => lag < 0.04) and lags.any(lag => lag > 0.08)
+}
+
+test "a crystal has no crack where its fibers come full circle" (shape: Shape) {
+  crystal = Crystal { center: 0, born: 0, shape }
+  expect (crystal.lag(0.0) - crystal.lag(1.0)).abs() < 1e-6
+}
+
+test "a fiber takes the time for its length, from the crystal's birth" (shape: Shape) {
+  wall = small_wall(71, 10)
+  crystal = Crystal { center: 2, born: 7_000_000, shape }
+  expect crystal.reach_needed(wall, 2) == 7_000_000
+  expect 17_000_000 <= crystal.reach_needed(wall, each(12, 63)) <= 19_600_000
+}
