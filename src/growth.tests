@@ -1,0 +1,103 @@
+import ./crystal { Shape, max_lag }
+import ./samples { small_wall }
+
+const mm = 1_000_000
+const columns = 24
+const rows = 9
+
+type Column = Int where 0 <= it < columns
+type Row = Int where 0 <= it < rows
+type Early = Int where 0 <= it <= 12  // A reach in mm.
+
+// Few shapes and whole millimeters, so that dead heats are common.
+data Start { column: Column, row: Row, born: Early, shape: Early }
+type Starts = List<Start> where it.size <= 8
+
+fn race_of(starts: [Start], limit: Early, turn: Column = 0) -> Race {
+  crystals = starts.map(start => Crystal {
+    center: start.row * columns + (start.column + turn) % columns,
+    born: start.born * mm,
+    shape: start.shape,
+  })
+
+  Race { wall: small_wall(columns, rows), crystals, limit: limit * mm }
+}
+
+// The four pixels that touch one, worked out without the wall's help.
+fn touching(pixel: Int) -> List<Int> {
+  start = pixel - pixel % columns
+  [
+    start + (pixel + 1) % columns,
+    start + (pixel + columns - 1) % columns,
+    pixel - columns,
+    pixel + columns,
+  ].filter(next => 0 <= next < columns * rows)
+}
+
+// Looks at every way that any crystal could take a bare pixel, takes the earliest, and starts over.
+fn model(race: Race) -> List<Arrival?> {
+  var owners = List<Arrival?>.filled(columns * rows, none)
+  var moves =
+    List.filled_by(race.crystals.size, i => (race.crystals[i].born, i, race.crystals[i].center))
+  while moves.min() is some((reach, crystal, pixel)) and reach < race.limit {
+    owners[pixel] = Arrival { crystal, reach }
+    for next in touching(pixel) {
+      fiber = race.crystals[crystal].reach_needed(race.wall, next)
+      moves.push((max(fiber, reach + race.stride()), crystal, next))
+    }
+
+    moves.retain(((_, _, target)) => owners[target] is none)
+  }
+
+  owners
+}
+
+test "each pixel goes to the first to reach it, as in a slow model" (starts: Starts, limit: Early) {
+  race = race_of(starts, limit)
+  expect race.run() == model(race)
+}
+
+test "it makes no difference where the seam is" (starts: Starts, limit: Early, turn: Column) {
+  owners = race_of(starts, limit).run()
+  turned = race_of(starts, limit, turn).run()
+  for pixel, owner in owners {
+    expect turned[pixel - pixel % columns + (pixel + turn) % columns] == owner
+  }
+}
+
+test "each crystal is in one piece, around its center" (starts: Starts, limit: Early) {
+  race = race_of(starts, limit)
+  owners = race.run()
+  for index, crystal in race.crystals {
+    var found = Set<Int>(), waiting: List<Int> = [crystal.center]
+    while waiting.pop() is some(pixel) {
+      if owners[pixel]?.crystal != index or found.has(pixel) { continue }
+      found.add(pixel)
+      waiting.extend(touching(pixel))
+    }
+
+    expect found.size == owners.count(owner => owner?.crystal == index)
+  }
+}
+
+test "a lone crystal on the seam fills its fibers' circle, and no more" (shape: Shape) {
+  crystals: List<Crystal> = [Crystal { center: 25 * 71, born: 3 * mm, shape }]
+  owners = Race { wall: small_wall(71, 51), crystals, limit: 23 * mm }.run()
+  for pixel, owner in owners {
+    radius = F64(min(pixel % 71, 71 - pixel % 71)).hypot(F64(pixel / 71 - 25))
+    if radius >= 20.0 { expect owner is none }
+    if radius < 20.0 / (1.0 + max_lag) { expect owner is not none }
+  }
+}
+
+test "a crystal can't start where another has already grown" {
+  early = Start { column: 5, row: 4, born: 0, shape: 0 }
+  late = Start { column: 7, row: 4, born: 4, shape: 1 }
+  expect race_of([late, early], 12).run().all(owner => owner?.crystal != 0)
+}
+
+test "a firing with no growth leaves even a seed bare" {
+  expect race_of([Start { column: 5, row: 4, born: 0, shape: 0 }], 0)
+    .run()
+    .all(owner => owner is none)
+}
