@@ -52,4 +52,5 @@ pub fn Crystal.ripple(self, turn: F64, bumps: Int) -> F64 {
 }
 
 // A number from 0 to 1 that depends only on the crystal's shape and the key.
-fn Crystal.dice(self, key: Int) -> F64 { F64(shading.random((@shape << 24) + key)) }
+// `random` reads only 32 bits of its seed, so the two are mixed, and not put side by side.
+fn Crystal.dice(self, key: Int) -> F64 { F64(shading.random(@shape + key * 2_654_435_761)) }

@@ -20,3 +20,8 @@ test "a fiber takes the time for its length, from the crystal's birth" (shape: S
   expect crystal.reach_needed(wall, 2) == 7_000_000
   expect 17_000_000 <= crystal.reach_needed(wall, each(12, 63)) <= 19_600_000
 }
+
+test "every bit of the shape changes the crystal" {
+  plain = Crystal { center: 0, born: 0, shape: 0 }
+  expect Crystal { ..plain, shape: 1 << each(0..30) }.ripple(0.5, 61) != plain.ripple(0.5, 61)
+}
