@@ -11,6 +11,9 @@ const two_holds = """
   ramp 1000 at 200/h
   hold 90 min
   ramp 900 at 100/h
+  mug 22.6 mm across 40 mm tall
+  chance 0
+  seed 0 mm around 20 mm up
   """
 
 // Runs a test's commands on a machine where the file `plan` holds this text.

@@ -1,6 +1,8 @@
 // Reads the potter's plan, which has one fact or one step of the schedule on each line.
 import ./firing { Action, DegreesPerHour, HoldMs, Schedule, Step }
+import ./seeding { Chance, Seeding }
 import ./tiles { Rate, Temperature, Tile, Tiles }
+import ./wall { Micrometers, Mug, MugSize, Spot }
 
 // Rates and paces are linear in the temperature, so the scale is only a label.
 pub table Scale | symbol: Str {
@@ -8,13 +10,18 @@ pub table Scale | symbol: Str {
   fahrenheit    | "°F"
 }
 
-pub data Plan { scale: Scale, tiles: Tiles, schedule: Schedule }
+pub data Plan { mug: Mug, scale: Scale, tiles: Tiles, seeding: Seeding, schedule: Schedule }
+
+const default_chance: Chance = 3000
 
 // A mistake in the plan. `line` is none if something is missing from it.
 pub data Mistake { line: Int?, message: Text }
 
 // The ways to write each kind of line.
 table Keyword | usage: Str {
+  mug         | "`mug 82 mm across 95 mm tall`"
+  seed        | "`seed 60 mm around 45 mm up`"
+  chance      | "`chance 2.5`"
   degrees     | "`degrees C` or `degrees F`"
   tile        | "`tile 1080 grows 3.5 mm/h`"
   start       | "`start 20`"
@@ -25,6 +32,9 @@ table Keyword | usage: Str {
 
 // What the lines so far have said.
 type Draft {
+  mug: Mug? = none,
+  chance: Chance? = none,
+  seeds: List<(Int, Spot)> = [],  // Each with its line.
   scale: Scale? = none,
   start: Temperature? = none,
   tiles: List<Tile> = [],
@@ -43,10 +53,26 @@ pub fn parse(text: Str) -> Plan {
     }
   }
 
+  mug = draft.mug else fail missing(:mug)
+  for (line, spot) in draft.seeds {
+    if not mug.has(spot) { fail off_the_mug(line, mug) }
+  }
+
+  seeding = Seeding {
+    seeds: draft.seeds.map(((_, spot)) => spot),
+    chance: draft.chance else default_chance,
+  }
+
   tiles = Tiles.of(draft.tiles) else fail missing(:tile)
   start = draft.start else fail missing(:start)
   if draft.steps.is_empty() { fail missing(:hold) }
-  Plan { scale: draft.scale else :celsius, tiles, schedule: Schedule { start, steps: draft.steps } }
+  schedule = Schedule { start, steps: draft.steps }
+  Plan { mug, scale: draft.scale else :celsius, tiles, seeding, schedule }
+}
+
+fn off_the_mug(line: Int, mug: Mug) -> Mistake {
+  size = "{Thousandths.units(mug.circumference())} mm around and {Thousandths.units(mug.tall).text().without_trailing_zeros()} mm tall"
+  Mistake { line, message: "this seed is off the mug, which is {size}" }
 }
 
 fn missing(keyword: Keyword) -> Mistake {
@@ -56,6 +82,13 @@ fn missing(keyword: Keyword) -> Mistake {
 fn Draft.read_line(edit self, line: Int, words: [Str]) {
   match words {
     [] => {}
+    ["mug", across, "mm", "across", tall, "mm", "tall"] => {
+      set_once(edit @mug, Mug { across: read_size(across), tall: read_size(tall) }, :mug)
+    }
+    ["seed", around, "mm", "around", up, "mm", "up"] => {
+      @seeds.push((line, Spot { around: read_distance(around), up: read_distance(up) }))
+    }
+    ["chance", count] => set_once(edit @chance, read_chance(count), :chance)
     ["degrees", "C"] => set_once(edit @scale, :celsius, :degrees)
     ["degrees", "F"] => set_once(edit @scale, :fahrenheit, :degrees)
     ["tile", at, "grows", rate, "mm/h"] => @add_tile(read_temperature(at), read_rate(rate))
@@ -134,6 +167,9 @@ fn read_thousandths(word: Str, low: Int, high: Int, what: Str) -> Int {
   fail expected("{what} from {low} to {high}, with at most 3 decimal places", word)
 }
 
+fn read_size(word: Str) -> MugSize { read_thousandths(word, 1, 2000, "mm") }
+fn read_distance(word: Str) -> Micrometers { read_thousandths(word, 0, 10_000, "mm") }
+fn read_chance(word: Str) -> Chance { read_thousandths(word, 0, 100_000, "a number of crystals") }
 fn read_rate(word: Str) -> Rate { read_thousandths(word, 0, 1000, "mm an hour") }
 
 fn read_hold(word: Str, unit_seconds: Int) -> HoldMs {

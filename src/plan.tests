@@ -1,10 +1,13 @@
-const smallest = "tile 1050 grows 2 mm/h\nstart 1050\nhold 1 h\n"
+const smallest = "mug 80 mm across 90 mm tall\ntile 1050 grows 2 mm/h\nstart 1050\nhold 1 h\n"
 
 test "reads each kind of line, with comments, blank lines and a Windows editor's marks" {
   plan = parse(
     "\u{feff}# Mine\r\ndegrees F\r\n\r\ntile 2000 grows 0.125 mm/h # thin\r\n\ttile 1900  grows 3 mm/h\r\n"
-      + "start 70\r\nmelt 2300 at 270/h\r\nhold 10 min\r\nramp 1950 at 9999/h\r\nhold 1.5 h"
+      + "start 70\r\nmelt 2300 at 270/h\r\nhold 10 min\r\nramp 1950 at 9999/h\r\nhold 1.5 h\n"
+      + "seed 250.5 mm around 0 mm up\nmug 80 mm across 90.5 mm tall\nchance 0.25"
   )
+  expect plan.mug == Mug { across: 80_000, tall: 90_500 }
+  expect plan.seeding == Seeding { seeds: [Spot { around: 250_500, up: 0 }], chance: 250 }
   expect plan.scale == :fahrenheit
   expect plan.tiles.all.map(tile => (tile.temperature, tile.rate)) == [(1900, 3000), (2000, 125)]
   expect plan.schedule.start == 70
@@ -13,6 +16,7 @@ test "reads each kind of line, with comments, blank lines and a Windows editor's
 }
 
 expect parse(smallest).scale == :celsius
+expect parse(smallest).seeding == Seeding { seeds: [], chance: 3000 }
 
 // The message for one more line after the smallest plan.
 fn complaint(line: Str) -> Text {
@@ -62,7 +66,14 @@ test "a pace, a time or a rate out of range is refused" {
   expect complaint(line).starts_with("expected ")
 }
 
-test "a plan needs a tile, a start and a step, in which the start comes first" {
+test "a seed has to be on the mug" {
+  expect complaint("seed 251.327 mm around 90 mm up") == "accepted"
+  expect complaint(each("seed 251.328 mm around 5 mm up", "seed 5 mm around 90.001 mm up"))
+    == "this seed is off the mug, which is 251.327 mm around and 90 mm tall"
+}
+
+test "a plan needs a mug, a tile, a start and then a step" {
+  expect parse(smallest.replace("mug", "#")) fails Mistake { line: none, .. }
   expect parse(smallest.replace("tile", "#")) fails Mistake { line: none, .. }
   expect parse(smallest.replace("hold", "#")) fails Mistake { line: none, .. }
   expect parse(smallest.replace("start", "#")) fails Mistake { line: some(_), .. }
