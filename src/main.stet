@@ -2,20 +2,24 @@
 import cli
 import io
 import system
-import ./firing { Firing }
 import ./plan
+import ./preview { Preview, TooManyPixels }
 import ./report
+import ./seeding { TooManyCrystals }
+import ./wall { Columns }
 
 // Previews the crystals that a kiln schedule might grow in the glaze of a mug.
 data Options {
-  plan: cli.File,  // the test tiles and the schedule
+  plan: cli.File,         // the mug, the test tiles, the seeds and the schedule
+  width: Columns = 1600,  // pixels around the mug
+  luck: Int = 1,          // another number starts other crystals by chance
 }
 
 Options is cli.Cli { plan as "PLAN" }
 
 fn run(options: Options) {
   given = plan.parse(io.read_text(options.plan.path()))
-  io.write_stdout(report.write(Firing.new(given.tiles, given.schedule), given.scale))
+  io.write_stdout(report.write(Preview.new(given, options.width, options.luck)))
 }
 
 // Prints the message on standard error, with any control characters escaped, and returns the code.
@@ -31,6 +35,14 @@ fn main() -> u8 {
         place = if mistake.line is some(line) { ":{line}" } else { "" }
         report_error(1, "{options.plan.text()}{place}: {mistake.message}")
       }
+      TooManyCrystals(_) => report_error(
+        1,
+        "chance would start over {seeding.max_chance_crystals.with_commas()} crystals: lower it in the plan",
+      )
+      TooManyPixels(_) => report_error(
+        2,
+        "the wall would have over {wall.max_pixels.with_commas()} pixels: lower --width",
+      )
       io.Error(reason) => report_error(2, "{reason}")
     }
   }

@@ -1,32 +1,24 @@
 // These tests run the real main on a simulated machine.
 import server/scenarios { CommandResult, run_command }
+import ./samples { two_holds }
 
-const two_holds = """
-  tile 1000 grows 1 mm/h
-  tile 1100 grows 5 mm/h
-  start 20
-  melt 1220 at 200/h
-  ramp 1100 at 240/h
-  hold 2 h
-  ramp 1000 at 200/h
-  hold 90 min
-  ramp 900 at 100/h
-  mug 22.6 mm across 40 mm tall
-  chance 0
-  seed 0 mm around 20 mm up
-  """
+const one_seed = two_holds + "chance 0\nseed 0 mm around 20 mm up\n"
 
 // Runs a test's commands on a machine where the file `plan` holds this text.
 fn with_plan(text: Str, scene: fn()) {
   scenarios.run(main, autostart: false, files: [("plan", text)], scene)
 }
 
-test "reports the cause of each ring, and flags what no tile covers" with scenarios {
+test "reports the coverage and the cause of each ring, and flags what no tile covers"
+    with scenarios {
   expected = """
-    Ring    Out to  Line  Cause
-       1  10.00 mm     6  held at 1100 °C for 2 h
-       2  11.50 mm     7  cooled from 1100 to 1000 °C in 30 min
-       3  13.00 mm     8  held at 1000 °C for 1 h 30 min
+    Coverage: 16.3% of the wall (462 of 2,840 pixels)
+    Crystals: 0 by chance, and 1 from your 1 seed
+
+    Ring    Out to  Of wall  Line  Cause
+       1  10.00 mm     9.8%     6  held at 1100 °C for 2 h
+       2  11.50 mm     2.9%     7  cooled from 1100 to 1000 °C in 30 min
+       3  13.00 mm     3.6%     8  held at 1000 °C for 1 h 30 min
 
     Your tiles cover 1000 to 1100 °C. Growth outside that is unknown, and none is drawn.
     Flag         Time  Line  Temperature
@@ -35,8 +27,8 @@ test "reports the cause of each ring, and flags what no tile covers" with scenar
        3  10:30-11:30     9  cooler than any tile, down to 900 °C
 
     """
-  with_plan(two_holds, () => {
-    expect run_command("plan") == CommandResult { stdout: expected }
+  with_plan(one_seed, () => {
+    expect run_command("plan --width 71") == CommandResult { stdout: expected }
   })
 }
 
@@ -53,5 +45,19 @@ test "a missing file or a wrong option exits with 2" with scenarios {
       == CommandResult { exit_code: 2, stderr: "glaze: \"x\": no such file or folder\n" }
     expect run_command("plan --shiny").exit_code == 2
     expect run_command("--help").stdout.contains("usage")
+  })
+}
+
+test "a wall or a crop of crystals that's too large for memory is refused" with scenarios {
+  with_plan(two_holds + "chance 100000\nramp 1050 at 99/h\nhold 1000 h", () => {
+    expect run_command("plan --width 20000") == CommandResult {
+      exit_code: 2,
+      stderr: "glaze: the wall would have over 40,000,000 pixels: lower --width\n",
+    }
+
+    expect run_command("plan") == CommandResult {
+      exit_code: 1,
+      stderr: "glaze: chance would start over 1,000,000 crystals: lower it in the plan\n",
+    }
   })
 }

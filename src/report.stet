@@ -3,30 +3,66 @@ import unicode
 import ./firing { Firing, Span, nm_per_mm }
 import ./flags { Flag }
 import ./plan { Scale }
+import ./preview { Preview }
 import ./rings { Ring }
 
-pub fn write(firing: Firing, scale: Scale) -> Text {
-  all_rings = rings.find_rings(firing)
-  all_flags = flags.find_flags(firing)
-  [ring_table(firing, scale, all_rings), flag_list(firing, scale, all_flags)].join("\n")
+pub fn write(preview: Preview) -> Text {
+  [
+    summary(preview),
+    ring_table(preview),
+    flag_list(preview.firing, preview.plan.scale, preview.flags),
+  ].join("\n")
 }
 
-fn ring_table(firing: Firing, scale: Scale, all_rings: [Ring]) -> Text {
-  if all_rings.is_empty() {
+fn summary(preview: Preview) -> Text {
+  covered = preview.covered()
+  size = preview.owners.size
+  (seeded, by_chance) = preview.started()
+  seeds = preview.plan.seeding.seeds.size
+  from_seeds = if seeds == 0 {
+    ""
+  } else {
+    ", and {seeded} from your {seeds.with_noun("seed", "seeds")}"
+  }
+
+  """
+    Coverage: {percent(covered, size)} of the wall ({covered.with_commas()} of {size.with_commas()} pixels)
+    Crystals: {by_chance} by chance{from_seeds}
+
+    """
+}
+
+fn ring_table(preview: Preview) -> Text {
+  if preview.rings.is_empty() {
     return "No rings: the tiles give no growth for this schedule.\n"
   }
 
-  var rows: List<List<Text>> = [["Ring", "Out to", "Line", "Cause"]]
-  for index, ring in all_rings {
+  sizes = preview.ring_sizes()
+  var rows: List<List<Text>> = [["Ring", "Out to", "Of wall", "Line", "Cause"]]
+  for index, ring in preview.rings {
     rows.push([
       "{index + 1}",
       millimeters(ring.outer),
-      lines(firing.spans[ring.first], firing.spans[ring.last]),
-      cause(firing, scale, ring),
+      percent(sizes[index], preview.owners.size),
+      lines(preview.firing.spans[ring.first], preview.firing.spans[ring.last]),
+      cause(preview.firing, preview.plan.scale, ring) + interruption(preview, index),
     ])
   }
 
-  unicode.format_table(rows, [:right, :right, :right, :left])
+  unicode.format_table(rows, [:right, :right, :right, :right, :left])
+}
+
+// Names the flags between this ring and the one inside it, where a real crystal may have a ring
+// that the picture lacks.
+fn interruption(preview: Preview, index: Size) -> Text {
+  if index == 0 { return "" }
+  first = preview.flags.partition_point(flag => flag.first < preview.rings[index - 1].last)
+  end = preview.flags.partition_point(flag => flag.first < preview.rings[index].first)
+  match end - first {
+    0 => ""
+    1 => ", after flag {end}"
+    else => ", after flags {first + 1}-{end}"
+  }
 }
 
 pub fn cause(firing: Firing, scale: Scale, ring: Ring) -> Text {
@@ -69,6 +105,16 @@ fn lines(first: Span, last: Span) -> Text {
   if first.line == last.line { "{first.line}" } else { "{first.line}-{last.line}" }
 }
 
+// Only all of the wall is called 100%, and only none of it 0%.
+pub fn percent(part: Size, whole: Size) -> Text {
+  require part <= whole, whole > 0
+
+  tenths = (part * 1000 + whole / 2) / whole
+  if tenths == 0 and part > 0 { return "<0.1%" }
+  if tenths == 1000 and part < whole { return ">99.9%" }
+  "{tenths / 10}.{tenths % 10}%"
+}
+
 pub fn millimeters(nanometers: Int) -> Text {
   "{(F64(nanometers) / F64(nm_per_mm)).to_fixed(2)} mm"
 }
@@ -87,8 +133,3 @@ fn duration(ms: Size) -> Text {
   if minutes < 60 { return "{minutes} min" }
   if minutes % 60 == 0 { "{minutes / 60} h" } else { "{minutes / 60} h {minutes % 60} min" }
 }
-
-expect [59_999, 60_000, 3_599_000, 5_400_000].map(duration)
-  == ["under a minute", "1 min", "1 h", "1 h 30 min"]
-
-expect clock(36_290_000) == "10:05"

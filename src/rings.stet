@@ -1,8 +1,8 @@
 // Divides a crystal into rings, each of which grew during one hold or one ramp.
 import ./firing { Firing, Span }
 
-// `first` and `last` index the firing's spans. The ring covers the reaches above `inner`, up to
-// and including `outer`.
+// `first` and `last` index the firing's spans. The ring covers the reaches from `inner` up to,
+// but not including, `outer`.
 pub data Ring { first: Size, last: Size, inner: Size, outer: Size }
 
 // The rings from the center outward.
@@ -60,7 +60,7 @@ spec fn has_one_cause(spans: [Span], ring: Ring) -> Bool {
 
 // The index of the ring that was growing when growth got to `reach`.
 pub fn ring_at(rings: [Ring], reach: Int) -> Size {
-  require rings.last() is some(outermost) and reach <= outermost.outer
+  require rings.last() is some(outermost) and reach < outermost.outer
 
-  rings.partition_point(ring => ring.outer < reach)
+  rings.partition_point(ring => ring.outer <= reach)
 }

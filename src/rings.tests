@@ -20,9 +20,9 @@ test "a dip below the tiles parts two holds at one temperature" {
   expect summary(firing) == [(1, 1), (4, 3)]
 }
 
-test "a ring's outer edge is its own" {
+test "a crystal that starts as a ring ends is in the next ring" {
   rings = find_rings(fire(1140, [hours(1), :ramp(1000, 20)]))
-  expect [0, 3_000_000, 3_000_001, 26_000_000].map(reach => ring_at(rings, reach)) == [0, 0, 1, 1]
+  expect [0, 2_999_999, 3_000_000, 25_999_999].map(reach => ring_at(rings, reach)) == [0, 0, 1, 1]
 }
 
 test "rings fill a crystal with no gap or overlap" (start: Nearby, moves: List<Move>) {

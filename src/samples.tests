@@ -1,6 +1,8 @@
-// Firings and walls for the tests to share.
+// Firings, walls and plans for the tests to share.
 import math { pi }
 import ./firing { Action, Firing, Schedule, Step, ms_per_hour }
+import ./plan
+import ./preview { Preview }
 import ./tiles { Temperature, Tile, Tiles }
 import ./wall { Columns, Mug, Wall }
 
@@ -38,4 +40,27 @@ pub fn fire_moves(start: Nearby, moves: [Move]) -> Firing {
 pub fn small_wall(columns: Columns, rows: Int) -> Wall {
   across = (F64(columns * 1000) / pi).round().to_int() else panic("this is finite")
   Wall { mug: Mug { across, tall: rows * 1000 }, columns, rows }
+}
+
+// Three rings that reach 13 mm, on a wall of 71 by 40 mm.
+pub const two_holds = """
+  tile 1000 grows 1 mm/h
+  tile 1100 grows 5 mm/h
+  start 20
+  melt 1220 at 200/h
+  ramp 1100 at 240/h
+  hold 2 h
+  ramp 1000 at 200/h
+  hold 90 min
+  ramp 900 at 100/h
+  mug 22.6 mm across 40 mm tall
+
+  """
+
+pub fn sample_preview(
+  more_lines: Str = "chance 10\nseed 0 mm around 20 mm up",
+  columns: Columns = 71,
+  luck: Int = 1,
+) -> Preview {
+  Preview.new(plan.parse(two_holds + more_lines), columns, luck)
 }
