@@ -21,8 +21,8 @@ pub fn Crystal.reach_needed(self, wall: Wall, pixel: Pixel) -> Size {
 }
 
 // A potter measures a crystal out to its longest fibers, so the others can only lag behind.
-const petal_lag = 0.17
-const bundle_lag = 0.05
+const petal_lag = 0.22
+const bundle_lag = 0.035
 const fiber_lag = 0.04
 pub const max_lag = petal_lag + bundle_lag + fiber_lag
 
@@ -34,8 +34,8 @@ fn Crystal.lag(self, turn: F64) -> F64 {
 // 0 along the middle of a petal, and up to 1 in the notch between two.
 pub fn Crystal.notch(self, turn: F64) -> F64 {
   petals = 5 + @shape % 5
-  phase = turn * F64(petals) + @dice(0) + 0.9 * @ripple(turn, 4)
-  depth = 0.35 + 0.65 * @ripple(turn, 7)
+  phase = turn * F64(petals) + @dice(0) + 0.7 * @ripple(turn, 4)
+  depth = 0.5 + 0.5 * @ripple(turn, 7)
   depth * (1.0 - (phase * pi).sin().abs().sqrt())
 }
 

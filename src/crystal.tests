@@ -18,7 +18,7 @@ test "a fiber takes the time for its length, from the crystal's birth" (shape: S
   wall = small_wall(71, 10)
   crystal = Crystal { center: 2, born: 7_000_000, shape }
   expect crystal.reach_needed(wall, 2) == 7_000_000
-  expect 17_000_000 <= crystal.reach_needed(wall, each(12, 63)) <= 19_600_000
+  expect 17_000_000 <= crystal.reach_needed(wall, each(12, 63)) <= 19_950_000
 }
 
 test "every bit of the shape changes the crystal" {

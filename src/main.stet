@@ -2,6 +2,7 @@
 import cli
 import io
 import system
+import ./paint
 import ./plan
 import ./preview { Preview, TooManyPixels }
 import ./report
@@ -11,15 +12,26 @@ import ./wall { Columns }
 // Previews the crystals that a kiln schedule might grow in the glaze of a mug.
 data Options {
   plan: cli.File,         // the mug, the test tiles, the seeds and the schedule
+  out: cli.File?,         // where to save the picture, as PPM
   width: Columns = 1600,  // pixels around the mug
   luck: Int = 1,          // another number starts other crystals by chance
 }
 
-Options is cli.Cli { plan as "PLAN" }
+Options is cli.Cli { plan as "PLAN", out as "-o --out" }
 
 fn run(options: Options) {
+  if options.out is some(out) and io.is_same_file(out.path(), options.plan.path()) {
+    fail cli.invalid("glaze", "--out is the plan itself")
+  }
+
   given = plan.parse(io.read_text(options.plan.path()))
-  io.write_stdout(report.write(Preview.new(given, options.width, options.luck)))
+  preview = Preview.new(given, options.width, options.luck)
+  if options.out is some(out) {
+    picture = paint.paint(preview, preview.plan.glaze.palette())
+    io.save_or_print(out.path(), add => add(picture.ppm()))
+  }
+
+  io.write_stdout(report.write(preview))
 }
 
 // Prints the message on standard error, with any control characters escaped, and returns the code.
@@ -43,6 +55,7 @@ fn main() -> u8 {
         2,
         "the wall would have over {wall.max_pixels.with_commas()} pixels: lower --width",
       )
+      cli.Error(problem) => cli.report(problem)
       io.Error(reason) => report_error(2, "{reason}")
     }
   }

@@ -1,5 +1,5 @@
 // These tests run the real main on a simulated machine.
-import server/scenarios { CommandResult, run_command }
+import server/scenarios { CommandResult, read_file, read_file_bytes, run_command, write_file }
 import ./samples { two_holds }
 
 const one_seed = two_holds + "chance 0\nseed 0 mm around 20 mm up\n"
@@ -12,13 +12,13 @@ fn with_plan(text: Str, scene: fn()) {
 test "reports the coverage and the cause of each ring, and flags what no tile covers"
     with scenarios {
   expected = """
-    Coverage: 16.3% of the wall (462 of 2,840 pixels)
+    Coverage: 16.2% of the wall (459 of 2,840 pixels)
     Crystals: 0 by chance, and 1 from your 1 seed
 
     Ring    Out to  Of wall  Line  Cause
-       1  10.00 mm     9.8%     6  held at 1100 °C for 2 h
-       2  11.50 mm     2.9%     7  cooled from 1100 to 1000 °C in 30 min
-       3  13.00 mm     3.6%     8  held at 1000 °C for 1 h 30 min
+       1  10.00 mm     9.6%     6  held at 1100 °C for 2 h
+       2  11.50 mm     2.8%     7  cooled from 1100 to 1000 °C in 30 min
+       3  13.00 mm     3.7%     8  held at 1000 °C for 1 h 30 min
 
     Your tiles cover 1000 to 1100 °C. Growth outside that is unknown, and none is drawn.
     Flag         Time  Line  Temperature
@@ -59,5 +59,24 @@ test "a wall or a crop of crystals that's too large for memory is refused" with 
       exit_code: 1,
       stderr: "glaze: chance would start over 1,000,000 crystals: lower it in the plan\n",
     }
+  })
+}
+
+test "saves a PPM, which is the same each time, and prints the same report" with scenarios {
+  with_plan(two_holds, () => {
+    expect run_command("plan --width 71 -o a.ppm") == run_command("plan --width 71")
+    picture = read_file_bytes("a.ppm") else panic("it was saved")
+    expect picture.starts_with("P6\n71 40\n255\n") and picture.size == 13 + 71 * 40 * 3
+    _ = run_command("plan --width 71 -o b.ppm")
+    _ = run_command("plan --width 71 -o c.ppm --luck 2")
+    expect read_file_bytes("b.ppm") == picture and read_file_bytes("c.ppm") != picture
+  })
+}
+
+test "the picture is never saved over the plan" with scenarios {
+  with_plan(two_holds, () => {
+    write_file("plan.ppm", two_holds)
+    expect run_command("plan.ppm -o ./plan.ppm").exit_code == 2
+    expect read_file("plan.ppm") == two_holds
   })
 }

@@ -1,5 +1,6 @@
 // Reads the potter's plan, which has one fact or one step of the schedule on each line.
 import ./firing { Action, DegreesPerHour, HoldMs, Schedule, Step }
+import ./glazes { Glaze }
 import ./seeding { Chance, Seeding }
 import ./tiles { Rate, Temperature, Tile, Tiles }
 import ./wall { Micrometers, Mug, MugSize, Spot }
@@ -10,7 +11,14 @@ pub table Scale | symbol: Str {
   fahrenheit    | "°F"
 }
 
-pub data Plan { mug: Mug, scale: Scale, tiles: Tiles, seeding: Seeding, schedule: Schedule }
+pub data Plan {
+  mug: Mug,
+  glaze: Glaze,
+  scale: Scale,
+  tiles: Tiles,
+  seeding: Seeding,
+  schedule: Schedule,
+}
 
 const default_chance: Chance = 3000
 
@@ -20,6 +28,7 @@ pub data Mistake { line: Int?, message: Text }
 // The ways to write each kind of line.
 table Keyword | usage: Str {
   mug         | "`mug 82 mm across 95 mm tall`"
+  glaze       | "`glaze cobalt`"
   seed        | "`seed 60 mm around 45 mm up`"
   chance      | "`chance 2.5`"
   degrees     | "`degrees C` or `degrees F`"
@@ -33,6 +42,7 @@ table Keyword | usage: Str {
 // What the lines so far have said.
 type Draft {
   mug: Mug? = none,
+  glaze: Glaze? = none,
   chance: Chance? = none,
   seeds: List<(Int, Spot)> = [],  // Each with its line.
   scale: Scale? = none,
@@ -67,7 +77,14 @@ pub fn parse(text: Str) -> Plan {
   start = draft.start else fail missing(:start)
   if draft.steps.is_empty() { fail missing(:hold) }
   schedule = Schedule { start, steps: draft.steps }
-  Plan { mug, scale: draft.scale else :celsius, tiles, seeding, schedule }
+  Plan {
+    mug,
+    glaze: draft.glaze else :cobalt,
+    scale: draft.scale else :celsius,
+    tiles,
+    seeding,
+    schedule,
+  }
 }
 
 fn off_the_mug(line: Int, mug: Mug) -> Mistake {
@@ -88,6 +105,7 @@ fn Draft.read_line(edit self, line: Int, words: [Str]) {
     ["seed", around, "mm", "around", up, "mm", "up"] => {
       @seeds.push((line, Spot { around: read_distance(around), up: read_distance(up) }))
     }
+    ["glaze", name] => set_once(edit @glaze, read_glaze(name), :glaze)
     ["chance", count] => set_once(edit @chance, read_chance(count), :chance)
     ["degrees", "C"] => set_once(edit @scale, :celsius, :degrees)
     ["degrees", "F"] => set_once(edit @scale, :fahrenheit, :degrees)
@@ -136,6 +154,10 @@ fn Draft.add_step(edit self, line: Int, action: Action) {
 
 fn expected(what: Str, word: Str) -> Complaint {
   Complaint { message: "expected {what}, but found `{word}`" }
+}
+
+fn read_glaze(word: Str) -> Glaze {
+  Glaze.from_name(word) else fail expected(Glaze.all.map(glaze => glaze.name).join(" or "), word)
 }
 
 fn read_temperature(word: Str) -> Temperature {

@@ -4,10 +4,11 @@ test "reads each kind of line, with comments, blank lines and a Windows editor's
   plan = parse(
     "\u{feff}# Mine\r\ndegrees F\r\n\r\ntile 2000 grows 0.125 mm/h # thin\r\n\ttile 1900  grows 3 mm/h\r\n"
       + "start 70\r\nmelt 2300 at 270/h\r\nhold 10 min\r\nramp 1950 at 9999/h\r\nhold 1.5 h\n"
-      + "seed 250.5 mm around 0 mm up\nmug 80 mm across 90.5 mm tall\nchance 0.25"
+      + "seed 250.5 mm around 0 mm up\nmug 80 mm across 90.5 mm tall\nchance 0.25\nglaze iron"
   )
   expect plan.mug == Mug { across: 80_000, tall: 90_500 }
   expect plan.seeding == Seeding { seeds: [Spot { around: 250_500, up: 0 }], chance: 250 }
+  expect plan.glaze == :iron
   expect plan.scale == :fahrenheit
   expect plan.tiles.all.map(tile => (tile.temperature, tile.rate)) == [(1900, 3000), (2000, 125)]
   expect plan.schedule.start == 70
@@ -31,6 +32,7 @@ fn complaint(line: Str) -> Text {
 test "a mistake is refused with its line and what to write" {
   expect complaint("hold 90") == "write this line as `hold 45 min` or `hold 1.5 h`"
   expect complaint("soak 1 h").starts_with("a line can't begin with `soak`, only with one of: ")
+  expect complaint("glaze red") == "expected cobalt or copper or iron or rose, but found `red`"
   expect complaint("start 20") == "the plan already has a `start` line"
   expect complaint("tile 1050 grows 3 mm/h")
     == "there's already a tile at 1050: give one rate for both"
