@@ -7,28 +7,48 @@ import ./plan
 import ./preview { Preview, TooManyPixels }
 import ./report
 import ./seeding { TooManyCrystals }
+import ./sheet
 import ./wall { Columns }
 
 // Previews the crystals that a kiln schedule might grow in the glaze of a mug.
 data Options {
   plan: cli.File,         // the mug, the test tiles, the seeds and the schedule
-  out: cli.File?,         // where to save the picture, as PPM
+  out: cli.File?,         // where to save the picture, as FILE.svg or FILE.ppm
   width: Columns = 1600,  // pixels around the mug
   luck: Int = 1,          // another number starts other crystals by chance
 }
 
 Options is cli.Cli { plan as "PLAN", out as "-o --out" }
 
-fn run(options: Options) {
-  if options.out is some(out) and io.is_same_file(out.path(), options.plan.path()) {
+type Format = svg | ppm
+data Target { path: Path, format: Format }
+
+fn target_of(options: Options) -> Target? {
+  out = try options.out
+  (_, ending) = out.text().cut_last('.')
+  format = Format.from_name((ending else "").lower_ascii())
+    else fail cli.invalid("glaze", "--out has to end in .svg or .ppm")
+  if io.is_same_file(out.path(), options.plan.path()) {
     fail cli.invalid("glaze", "--out is the plan itself")
   }
 
+  Target { path: out.path(), format }
+}
+
+fn draw(preview: Preview, format: Format) -> List<u8> {
+  picture = paint.paint(preview, preview.plan.glaze.palette())
+  match format {
+    :svg => sheet.svg(preview, picture).into_bytes()
+    :ppm => picture.ppm()
+  }
+}
+
+fn run(options: Options) {
+  target = target_of(options)
   given = plan.parse(io.read_text(options.plan.path()))
   preview = Preview.new(given, options.width, options.luck)
-  if options.out is some(out) {
-    picture = paint.paint(preview, preview.plan.glaze.palette())
-    io.save_or_print(out.path(), add => add(picture.ppm()))
+  if target is some(out) {
+    io.save_or_print(out.path, add => add(draw(preview, out.format)))
   }
 
   io.write_stdout(report.write(preview))

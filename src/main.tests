@@ -80,3 +80,13 @@ test "the picture is never saved over the plan" with scenarios {
     expect read_file("plan.ppm") == two_holds
   })
 }
+
+test "the picture's name chooses its format" with scenarios {
+  with_plan(two_holds, () => {
+    expect run_command("plan --width 71 -o a.SVG").exit_code == 0
+    expect read_file("a.SVG") is some(page) and page.starts_with("<svg ")
+    expect run_command("plan --width 71 -o a.png").exit_code == 2
+    expect read_file_bytes("a.png") is none
+    expect run_command("plan --width 71 -o missing/a.svg").exit_code == 2
+  })
+}

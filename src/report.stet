@@ -65,7 +65,7 @@ fn interruption(preview: Preview, index: Size) -> Text {
   }
 }
 
-pub fn cause(firing: Firing, scale: Scale, ring: Ring) -> Text {
+fn cause(firing: Firing, scale: Scale, ring: Ring) -> Text {
   first = firing.spans[ring.first]
   last = firing.spans[ring.last]
   length = duration(last.ends_ms() - first.begins_ms)
@@ -106,7 +106,7 @@ fn lines(first: Span, last: Span) -> Text {
 }
 
 // Only all of the wall is called 100%, and only none of it 0%.
-pub fn percent(part: Size, whole: Size) -> Text {
+fn percent(part: Size, whole: Size) -> Text {
   require part <= whole, whole > 0
 
   tenths = (part * 1000 + whole / 2) / whole
@@ -115,14 +115,12 @@ pub fn percent(part: Size, whole: Size) -> Text {
   "{tenths / 10}.{tenths % 10}%"
 }
 
-pub fn millimeters(nanometers: Int) -> Text {
-  "{(F64(nanometers) / F64(nm_per_mm)).to_fixed(2)} mm"
-}
+fn millimeters(nanometers: Int) -> Text { "{(F64(nanometers) / F64(nm_per_mm)).to_fixed(2)} mm" }
 
 fn nearest_minute(ms: Size) -> Size { (ms + 30_000) / 60_000 }
 
 // The time since the firing began, in hours and minutes.
-fn clock(ms: Size) -> Text {
+pub fn clock(ms: Size) -> Text {
   minutes = nearest_minute(ms)
   "{minutes / 60}:{(minutes % 60).zero_pad(2)}"
 }
