@@ -2,6 +2,8 @@
 import ./crystal { Crystal }
 import ./wall { Pixel, Side, Wall }
 
+part proofs/growth
+
 // A crystal's coming to a pixel: which crystal, and the firing's reach at that moment.
 pub data Arrival { crystal: Size, reach: Size }
 
@@ -19,6 +21,9 @@ fn Race.stride(self) -> Size { @wall.pixel_nm() * 2 / 3 + 1 }
 
 // When a crystal that has made this arrival would get to `next`, a pixel beside it.
 fn Race.onward(self, arrival: Arrival, next: Pixel) -> Arrival {
+  claim result.crystal == arrival.crystal and result.reach > arrival.reach
+  claim result.reach >= @crystals[arrival.crystal].reach_needed(@wall, next)
+
   needed = @crystals[arrival.crystal].reach_needed(@wall, next)
   Arrival { crystal: arrival.crystal, reach: max(needed, arrival.reach + @stride()) }
 }
@@ -30,35 +35,179 @@ fn is_sooner(a: Tip, b: Tip) -> Bool { a.arrival.reach < b.arrival.reach }
 
 // Returns each pixel's owner, or none where the glaze stays bare.
 pub fn Race.run(self) -> List<Arrival?> {
+  claim result.size == @wall.size()
+
+  // No crystal could have come sooner than a pixel's owner, or in time to take a bare pixel, either
+  // by starting there or by growing from the pixel beside it.
+  claim every index in 0..@crystals.size { @has_started(result, index) }
+  claim every pixel, owner in result {
+    if owner is some(arrival) { @has_spread(result, pixel, arrival) }
+  }
+
+  // Each owner really did get there before the firing ended, and by way of its own pixels.
+  claim @all_earned(result, Int.max_value())
+
   var owners = List<Arrival?>.filled(@wall.size(), none), tips = Heap<Tip>()
   for index, crystal in @crystals {
-    @offer(edit owners, edit tips, crystal.center, Arrival { crystal: index, reach: crystal.born })
-  }
-
-  while tips.pop(is_sooner) is some(tip) {
-    if owners[tip.pixel] != tip.arrival { continue }  // Another crystal got there first.
-    for side in Side.all {
-      next = @wall.beside(tip.pixel, side) else continue
-
-      // This only saves working out a fiber that's bound to be too late.
-      if owners[next] is some(owner) and owner.reach <= tip.arrival.reach { continue }
-      @offer(edit owners, edit tips, next, @onward(tip.arrival, next))
+    invariant owners.size == @wall.size()
+    invariant every done in 0..index { @has_started(owners, done) }
+    invariant every pixel, owner in owners {
+      if owner is some(arrival) { tips.items().has(Tip { pixel, arrival }) }
     }
+
+    invariant @all_earned(owners, -1) and is_queue(tips.items(), -1)
+
+    @offer(
+      edit owners,
+      edit tips,
+      crystal.center,
+      Arrival { crystal: index, reach: crystal.born },
+      proof_only(-1),
+    )
   }
 
+  spec var now = -1
+  while not tips.is_empty() {
+    invariant owners.size == @wall.size()
+    invariant every index in 0..@crystals.size { @has_started(owners, index) }
+    invariant @none_forgotten(owners, tips.items())
+    invariant @all_earned(owners, now) and is_queue(tips.items(), now)
+
+    spec before = owners
+    spec tips_before = tips.items()
+    tip = tips.pop(is_sooner) else panic("it isn't empty")
+    proof stays_earned(self, owners, owners, now, tip.arrival.reach)
+    spec now = tip.arrival.reach
+    spec tips_left = tips.items()
+    if owners[tip.pixel] == tip.arrival { @spread(edit owners, edit tips, tip) }
+    proof forgets_none(self, before, tips_before, tip, tips_left, owners, tips.items())
+  }
+
+  proof stays_earned(self, owners, owners, now, Int.max_value())
   owners
 }
 
-// Gives the pixel to this arrival, if it comes in time and is the first so far.
+// Grows a crystal from one of its pixels to the four that touch it.
+fn Race.spread(self, edit owners: List<Arrival?>, edit tips: Heap<Tip>, tip: Tip) {
+  proved require tip.pixel < owners.size and owners[tip.pixel] == tip.arrival
+  proved require @all_earned(owners, tip.arrival.reach)
+    and is_queue(tips.items(), tip.arrival.reach)
+  claim @all_earned(owners, tip.arrival.reach) and is_queue(tips.items(), tip.arrival.reach)
+  claim advances(old owners, (old tips).items(), owners, tips.items())
+  claim @has_spread(owners, tip.pixel, tip.arrival)
+
+  for at, side in Side.all {
+    invariant tip.pixel < owners.size and owners[tip.pixel] == tip.arrival
+    invariant @all_earned(owners, tip.arrival.reach) and is_queue(tips.items(), tip.arrival.reach)
+    invariant advances(old owners, (old tips).items(), owners, tips.items())
+    invariant every done in Side.all[..at] { @has_spread_to(owners, tip.pixel, tip.arrival, done) }
+
+    @spread_to(edit owners, edit tips, tip, side)
+  }
+}
+
+fn Race.spread_to(self, edit owners: List<Arrival?>, edit tips: Heap<Tip>, tip: Tip, side: Side) {
+  proved require tip.pixel < owners.size and owners[tip.pixel] == tip.arrival
+  proved require @all_earned(owners, tip.arrival.reach)
+    and is_queue(tips.items(), tip.arrival.reach)
+  claim @all_earned(owners, tip.arrival.reach) and is_queue(tips.items(), tip.arrival.reach)
+  claim advances(old owners, (old tips).items(), owners, tips.items())
+  claim owners[tip.pixel] == tip.arrival
+  claim @has_spread_to(owners, tip.pixel, tip.arrival, side)
+
+  next = @wall.beside(tip.pixel, side) else return
+
+  // This only saves working out a fiber that's bound to be too late.
+  if owners[next] is some(owner) and owner.reach <= tip.arrival.reach { return }
+  arrival = @onward(tip.arrival, next)
+  prove @leads_to(tip.pixel, tip.arrival, side, next, arrival)
+  @offer(edit owners, edit tips, next, arrival, proof_only(tip.arrival.reach))
+}
+
+// Gives the pixel to this arrival, if it comes in time and is the first so far. Every arrival up to
+// `now` is final.
 fn Race.offer(
   self,
   edit owners: List<Arrival?>,
   edit tips: Heap<Tip>,
   pixel: Pixel,
   arrival: Arrival,
+  now: ProofOnly<Int>,
 ) {
+  proved require arrival.reach > now and @is_earned(owners, pixel, arrival, now)
+  proved require @all_earned(owners, now) and is_queue(tips.items(), now)
+  claim @all_earned(owners, now) and is_queue(tips.items(), now)
+  claim advances(old owners, (old tips).items(), owners, tips.items())
+  claim keeps_final(old owners, owners, now)
+  claim @is_answered(owners, pixel, arrival.reach)
+
   if arrival.reach >= @limit { return }
   if owners[pixel] is some(owner) and not arrival.beats(owner) { return }
   owners[pixel] = arrival
   tips.push(Tip { pixel, arrival }, is_sooner)
+  proof stays_earned(self, old owners, owners, now, now)
+  proof still_earned(self, old owners, owners, pixel, arrival, now, now)
+}
+
+// An arrival at this reach is too late for the firing, or the pixel's owner came no later.
+spec fn Race.is_answered(self, owners: [Arrival?], pixel: Int, reach: Int) -> Bool {
+  reach >= @limit
+    or (0 <= pixel < owners.size and owners[pixel] is some(owner) and owner.reach <= reach)
+}
+
+spec fn Race.has_started(self, owners: [Arrival?], index: Int) -> Bool {
+  0 <= index < @crystals.size
+    and @is_answered(owners, @crystals[index].center, @crystals[index].born)
+}
+
+spec fn Race.has_spread(self, owners: [Arrival?], pixel: Pixel, arrival: Arrival) -> Bool {
+  opaque
+  every side: Side { @has_spread_to(owners, pixel, arrival, side) }
+}
+
+spec fn Race.has_spread_to(
+  self,
+  owners: [Arrival?],
+  pixel: Pixel,
+  arrival: Arrival,
+  side: Side,
+) -> Bool {
+  if pixel < @wall.size() and @wall.beside(pixel, side) is some(next) {
+    if @onward(arrival, next) returns later { @is_answered(owners, next, later.reach) }
+  }
+}
+
+spec fn Race.all_earned(self, owners: [Arrival?], now: Int) -> Bool {
+  every pixel, owner in owners {
+    if owner is some(arrival) {
+      arrival.reach < @limit and @is_earned(owners, pixel, arrival, now)
+    }
+  }
+}
+
+// The crystal started at this pixel, or grew into it from one that it owned by `now`.
+spec fn Race.is_earned(self, owners: [Arrival?], pixel: Pixel, arrival: Arrival, now: Int) -> Bool {
+  opaque
+  (arrival.crystal < @crystals.size
+      and @crystals[arrival.crystal].center == pixel
+      and @crystals[arrival.crystal].born == arrival.reach)
+    or any from, owner in owners {
+      owner is some(earlier)
+        and earlier.reach <= now
+        and any side: Side { @leads_to(from, earlier, side, pixel, arrival) }
+    }
+}
+
+spec fn Race.leads_to(
+  self,
+  from: Pixel,
+  earlier: Arrival,
+  side: Side,
+  pixel: Pixel,
+  arrival: Arrival,
+) -> Bool {
+  from < @wall.size()
+    and @wall.beside(from, side) == pixel
+    and @onward(earlier, pixel) returns _
+    and @onward(earlier, pixel) == arrival
 }
