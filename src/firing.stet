@@ -7,6 +7,9 @@ import ./tiles { Rate, Temperature, Tiles }
 pub const ms_per_hour = 3_600_000
 pub const nm_per_mm = 1_000_000
 
+// Far more than a kiln's controller holds, and few enough that the reach can't overflow.
+pub const max_steps = 1000
+
 pub type DegreesPerHour = Int where 1 <= it <= 100_000
 pub type HoldMs = Int where 0 <= it <= 1000 * ms_per_hour
 
@@ -17,7 +20,7 @@ pub type Action =
 
 // `line` is the step's place in the plan, by which the report names it.
 pub data Step { line: Int, action: Action }
-pub data Schedule { start: Temperature, steps: List<Step> }
+pub data Schedule { start: Temperature, steps: List<Step> } where steps.size <= max_steps
 
 // A hold, or a part of a ramp that passes no tile's temperature, so that its rate changes steadily.
 pub data Span {
@@ -47,7 +50,7 @@ pub fn Span.growth_after(self, elapsed_ms: Size) -> Size {
   (first, last) = @rates else return 0
   if not @is_molten or elapsed_ms == 0 { return 0 }
   latest = first + (last - first) * elapsed_ms / @length_ms
-  (first + latest) * 1000 * elapsed_ms / (2 * ms_per_hour)
+  (first + latest) * elapsed_ms / (2 * ms_per_hour / 1000)
 }
 
 pub fn Span.growth(self) -> Size { @growth_after(@length_ms) }

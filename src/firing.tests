@@ -1,4 +1,5 @@
 import ./samples { Move, Nearby, fire, fire_moves, hours }
+import ./tiles { Tile }
 
 expect fire(1100, [hours(2)]).reach() == 10 * nm_per_mm
 expect fire(1100, []).reach() == 0
@@ -51,4 +52,14 @@ test "matches a kiln that's followed a minute at a time" (start: Nearby, moves: 
 
   // Each span rounds down to a whole nanometer.
   expect (F64(firing.reach()) - mm * 1e6).abs() <= F64(firing.spans.size)
+}
+
+test "the longest ramp at the fastest rate doesn't overflow" {
+  fastest = Tiles.of([
+    Tile { temperature: 0, rate: 1_000_000 },
+    Tile { temperature: 3000, rate: 1_000_000 },
+  ]) else panic("these are valid")
+  steps = List.filled_by(max_steps, line => Step { line, action: :ramp((line + 1) % 2 * 3000, 1) })
+  expect Firing.new(fastest, Schedule { start: 0, steps }).reach()
+    == max_steps * 3_000_000 * nm_per_mm
 }

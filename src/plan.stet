@@ -149,6 +149,10 @@ fn Draft.add_step(edit self, line: Int, action: Action) {
     fail Complaint { message: "a `start` line has to come before the steps" }
   }
 
+  if @steps.size == firing.max_steps {
+    fail Complaint { message: "a schedule can have at most {firing.max_steps} steps" }
+  }
+
   @steps.push(Step { line, action })
 }
 

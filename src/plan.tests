@@ -85,3 +85,8 @@ test "damaged text is read or refused, and never panics" (position: u8, replacem
   at = Int(position) % smallest.size
   _ = parse("{smallest[..at]}{replacement}{smallest[at + 1..]}") catch _ { return }
 }
+
+test "a schedule has at most a thousand steps" {
+  expect parse(smallest + "hold 1 h\n".repeat(999)).schedule.steps.size == 1000
+  expect parse(smallest + "hold 1 h\n".repeat(1000)) fails Mistake { line: some(1004), .. }
+}
