@@ -11,7 +11,7 @@ pub fn write(preview: Preview) -> Text {
     summary(preview),
     ring_table(preview),
     flag_list(preview.firing, preview.plan.scale, preview.flags),
-  ].join("\n")
+  ].join("\n") + melt_warning(preview)
 }
 
 fn summary(preview: Preview) -> Text {
@@ -99,6 +99,15 @@ fn flag_list(firing: Firing, scale: Scale, all_flags: [Flag]) -> Text {
 
   "Your tiles cover {range}. Growth outside that is unknown, and none is drawn.\n"
     + unicode.format_table(rows, [:right, :right, :right, :left])
+}
+
+// A climb to the peak that's written as `ramp` grows crystals that a real peak would melt away.
+fn melt_warning(preview: Preview) -> Text {
+  innermost = preview.rings.first() else return ""
+  index = preview.flags.find_where(flag => flag.side == :too_hot and flag.first > innermost.first)
+    else return ""
+  line = preview.firing.spans[preview.flags[index].first].line
+  "\nCrystals had grown before flag {index + 1}, and may melt then. If so, write line {line} as `melt`.\n"
 }
 
 fn lines(first: Span, last: Span) -> Text {

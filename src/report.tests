@@ -22,3 +22,10 @@ test "a firing that grows nothing says so" {
     "Coverage: 0.0% of the wall (0 of 2,840 pixels)\nCrystals: 0 by chance, and 0 from your 1 seed\n\nNo rings"
   )
 }
+
+test "heat beyond the tiles is called out if it comes after growth" {
+  expect not write(sample_preview()).contains("may melt")
+  expect write(sample_preview("ramp 1270 at 100/h")).ends_with(
+    "\nCrystals had grown before flag 4, and may melt then. If so, write line 11 as `melt`.\n"
+  )
+}
