@@ -1,3 +1,4 @@
+import ./plan
 import ./samples { sample_preview }
 
 fn page_for(more_lines: Str) -> Text {
@@ -20,3 +21,30 @@ test "a firing that grows nothing still has a page" {
 test "the report's text is escaped" { expect typeset("<0.1%")[0].text().contains("&lt;0.1%") }
 
 expect [0.01, 1.0, 1.1, 21.0, 501.0].map(round_step) == [1, 1, 2, 50, 1000]
+
+table Extreme | size: Str | degrees: Int | rate: Str | pace: Int | hours: Str {
+  least       | "1"       | 0            | "0"       | 1         | "0"
+  small       | "1.001"   | 1            | "0.001"   | 2         | "0.001"
+  usual       | "80"      | 1050         | "3"       | 150       | "2"
+  most        | "2000"    | 3000         | "1000"    | 100_000   | "1000"
+}
+
+test "any plan that's accepted gets a page" (picks: [Extreme; 11]) {
+  [across, tall, first_tile, first_rate, second_tile, second_rate, start, to, pace, wait, back] =
+    picks
+  given = plan.parse("""
+    mug {across.size} mm across {tall.size} mm tall
+    chance 0.001
+    seed 0 mm around {tall.size} mm up
+    tile {first_tile.degrees} grows {first_rate.rate} mm/h
+    tile {if second_tile == first_tile { 1100 } else { second_tile.degrees }} grows {second_rate.rate} mm/h
+    start {start.degrees}
+    ramp {to.degrees} at {pace.pace}/h
+    hold {wait.hours} h
+    ramp {back.degrees} at {pace.pace}/h
+    """)
+  preview = Preview.new(given, 8, 1)
+  page = svg(preview, paint.paint(preview, given.glaze.palette()))
+  drawn = page[page.find_bytes("The firing, in") else panic("it has a chart")..]
+  expect not drawn.lower_ascii().contains("nan") and not drawn.contains("inf")
+}

@@ -1,0 +1,57 @@
+#!/usr/bin/env python3
+"""Reads the built program's pictures with Python's own XML and zlib, and tries large plans."""
+import base64
+import os
+import pathlib
+import re
+import subprocess
+import sys
+import xml.etree.ElementTree as xml
+import zlib
+
+EXAMPLE = pathlib.Path(__file__).resolve().parent.parent / "examples" / "cobalt.plan"
+
+
+def glaze(*arguments):
+    command = [os.environ["PROGRAM"], *map(str, arguments)]
+    return subprocess.run(command, check=True, stdout=subprocess.PIPE, encoding="utf-8").stdout
+
+
+def png_rows(png):
+    at, packed = 8, b""
+    while at < len(png):
+        end = at + 8 + int.from_bytes(png[at:at + 4], "big")
+        assert zlib.crc32(png[at + 4:end]) == int.from_bytes(png[end:end + 4], "big")
+        if png[at + 4:at + 8] == b"IDAT":
+            packed += png[at + 8:end]
+        at = end + 4
+    return zlib.decompress(packed)
+
+
+def svg_holds_the_ppm_and_the_report():
+    report = glaze(EXAMPLE, "-o", "mug.ppm")
+    assert glaze(EXAMPLE, "-o", "mug.svg") == report
+    _, size, _, pixels = pathlib.Path("mug.ppm").read_bytes().split(b"\n", 3)
+    assert size == b"1600 590" and len(pixels) == 1600 * 590 * 3
+
+    page = xml.parse("mug.svg").getroot()
+    png = base64.b64decode(page.find(".//{*}image").get("href").split(",")[1])
+    rows = [pixels[at:at + 4800] for at in range(0, len(pixels), 4800)]
+    assert png_rows(png) == b"".join(b"\0" + row for row in rows)
+    texts = [(text.text or "").replace("\xa0", " ") for text in page.iterfind(".//{*}text")]
+    assert texts[-len(report.splitlines()):] == report.splitlines()
+
+
+def the_most_steps_and_crystals(width):
+    lines = ["mug 2000 mm across 628 mm tall", "chance 1400", "start 1000"]
+    lines += [f"tile {degrees} grows 2 mm/h" for degrees in range(1000, 1101, 10)]
+    lines += ["ramp 1100 at 57000/h", "ramp 1000 at 57000/h"] * 500
+    pathlib.Path("large.plan").write_text("\n".join(lines))
+    report = glaze("large.plan", "--width", width, "-o", "large.svg")
+    assert f"of {width * round(width * 628 / 6283.185):,} pixels" in report
+    assert len(re.findall("heated|cooled", report)) == 1000
+    os.remove("large.svg")
+
+
+svg_holds_the_ppm_and_the_report()
+the_most_steps_and_crystals(int(sys.argv[1]) if len(sys.argv) > 1 else 4000)
