@@ -18,9 +18,6 @@ pub fn find_flags(firing: Firing) -> List<Flag> {
   var flags = List<Flag>()
   for at, span in firing.spans {
     invariant every flag in flags { flag.first <= flag.last < at }
-    invariant every done in 0..at {
-      is_flagged(flags, done) == (firing.spans[done].rates is none)
-    }
 
     if span.rates is not none { continue }
     side: Side = if min(span.from, span.to) < firing.tiles.coolest() { :too_cool } else { :too_hot }

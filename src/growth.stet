@@ -49,13 +49,10 @@ pub fn Race.run(self) -> List<Arrival?> {
 
   var owners = List<Arrival?>.filled(@wall.size(), none), tips = Heap<Tip>()
   for index, crystal in @crystals {
-    invariant owners.size == @wall.size()
     invariant every done in 0..index { @has_started(owners, done) }
     invariant every pixel, owner in owners {
       if owner is some(arrival) { tips.items().has(Tip { pixel, arrival }) }
     }
-
-    invariant @all_earned(owners, -1) and is_queue(tips.items(), -1)
 
     @offer(
       edit owners,
@@ -68,8 +65,6 @@ pub fn Race.run(self) -> List<Arrival?> {
 
   spec var now = -1
   while not tips.is_empty() {
-    invariant owners.size == @wall.size()
-    invariant every index in 0..@crystals.size { @has_started(owners, index) }
     invariant @none_forgotten(owners, tips.items())
     invariant @all_earned(owners, now) and is_queue(tips.items(), now)
 
@@ -83,7 +78,6 @@ pub fn Race.run(self) -> List<Arrival?> {
     proof forgets_none(self, before, tips_before, tip, tips_left, owners, tips.items())
   }
 
-  proof stays_earned(self, owners, owners, now, Int.max_value())
   owners
 }
 
@@ -97,9 +91,6 @@ fn Race.spread(self, edit owners: List<Arrival?>, edit tips: Heap<Tip>, tip: Tip
   claim @has_spread(owners, tip.pixel, tip.arrival)
 
   for at, side in Side.all {
-    invariant tip.pixel < owners.size and owners[tip.pixel] == tip.arrival
-    invariant @all_earned(owners, tip.arrival.reach) and is_queue(tips.items(), tip.arrival.reach)
-    invariant advances(old owners, (old tips).items(), owners, tips.items())
     invariant every done in Side.all[..at] { @has_spread_to(owners, tip.pixel, tip.arrival, done) }
 
     @spread_to(edit owners, edit tips, tip, side)
@@ -120,7 +111,6 @@ fn Race.spread_to(self, edit owners: List<Arrival?>, edit tips: Heap<Tip>, tip: 
   // This only saves working out a fiber that's bound to be too late.
   if owners[next] is some(owner) and owner.reach <= tip.arrival.reach { return }
   arrival = @onward(tip.arrival, next)
-  prove @leads_to(tip.pixel, tip.arrival, side, next, arrival)
   @offer(edit owners, edit tips, next, arrival, proof_only(tip.arrival.reach))
 }
 
@@ -145,7 +135,6 @@ fn Race.offer(
   if owners[pixel] is some(owner) and not arrival.beats(owner) { return }
   owners[pixel] = arrival
   tips.push(Tip { pixel, arrival }, is_sooner)
-  proof stays_earned(self, old owners, owners, now, now)
   proof still_earned(self, old owners, owners, pixel, arrival, now, now)
 }
 

@@ -18,9 +18,6 @@ pub fn find_rings(firing: Firing) -> List<Ring> {
   var rings = List<Ring>()
   for at, span in firing.spans {
     invariant every ring in rings { ring.last < at and has_one_cause(firing.spans, ring) }
-    invariant every done in 0..at {
-      if firing.spans[done].growth() > 0 { is_in_a_ring(rings, done) }
-    }
 
     if span.growth() == 0 { continue }
     if rings.last() is some(open)

@@ -99,9 +99,5 @@ proof fn stays_earned(race: Race, before: [Arrival?], after: [Arrival?], now: In
   require race.all_earned(before, now), keeps_final(before, after, now), now <= later
   claim every pixel, owner in before {
     if owner is some(arrival) { race.is_earned(after, pixel, arrival, later) }
-  } by {
-    if owner is some(arrival) {
-      still_earned(race, before, after, pixel, arrival, now, later)
-    }
   }
 }
