@@ -18,3 +18,22 @@
 5. No crystal is drawn larger than my measured rates allow.
 6. Each change in temperature leaves a ring, and the report names the step that caused it.
 7. The coverage that's reported is the coverage in the picture.
+
+## Other rules
+- The mug is a cylinder with no handle. Crystals stop at the rim and the foot.
+- A fiber takes up to 30% longer than the measured rate says, and never less. That makes the petals.
+- A crystal may grow around a neighbor that has stalled, though never through it.
+- A crystal can't start on a pixel that's taken. A dead heat goes to the seed that's listed first,
+  and then to the crystal that chance started first.
+- Seeds start when growth does, after the last `melt`. Whatever grew before that `melt` is gone.
+- Two holds in a row are one ring. A ring that's too thin, or has no room left, is still reported.
+- If the kiln goes above the tiles after crystals have grown, they're kept, and the report warns.
+- The same plan, width and luck give the same picture. With the same mug, `chance` and luck, chance
+  picks the same spots for any schedule and width.
+- Only a full wall is reported as 100.0%, and only a bare one as 0.0%.
+- The picture is never saved over the plan.
+- Temperatures are whole degrees up to 3000, and paces whole degrees an hour up to 100,000. Other
+  numbers have up to three decimal places. A mug is 1 to 2000 mm each way, a rate at most 1000 mm/h,
+  a hold at most 1000 hours, and `chance` at most 100,000.
+- To bound the arithmetic and the memory, more than 1000 steps, a million chance crystals or 40
+  million pixels are refused.
