@@ -1,5 +1,4 @@
 // Colors each pixel of the wall. A crystal pixel takes its color from its one owner.
-import arrays
 import math { pi }
 import shading { Rgb, noise, saturate, smoothstep, vec2 }
 import ./crystal { Crystal }
@@ -28,12 +27,8 @@ pub fn paint(preview: Preview, palette: Palette) -> Picture {
   Picture { columns: wall.columns, rows: wall.rows, bytes }
 }
 
-pub fn to_bytes(color: Rgb) -> [u8; 3] {
-  arrays.map(
-    [color.r, color.g, color.b],
-    level => u8((level * 255.0).round().to_int_clamped(0, 255)),
-  )
-}
+pub fn to_bytes(color: Rgb) -> [u8; 3] { [to_byte(color.r), to_byte(color.g), to_byte(color.b)] }
+fn to_byte(level: F32) -> u8 { u8((level * 255.0).round().to_int_clamped(0, 255)) }
 
 // How much crystal is within a couple of millimeters of each pixel, from 0 to 1. The glaze darkens
 // there, which sets the crystals off from it.
