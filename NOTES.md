@@ -26,6 +26,7 @@
 - A crystal can't start on a pixel that's taken. A dead heat goes to the seed that's listed first,
   and then to the crystal that chance started first.
 - Seeds start when growth does, after the last `melt`. Whatever grew before that `melt` is gone.
+- Growth ends with the last step. No cooling is assumed after it.
 - Two holds in a row are one ring. A ring that's too thin, or has no room left, is still reported.
 - If the kiln goes above the tiles after crystals have grown, they're kept, and the report warns.
 - The same plan, width and luck give the same picture. With the same mug, `chance` and luck, chance

@@ -38,9 +38,10 @@ the ring's outer radius on a seeded crystal that meets nothing, and "Line" is it
 Proved:
 - **First come.** No crystal could have reached a pixel sooner than its owner, or reached a bare one
   in time, by starting there or by growing from a pixel beside it. Each owner got there before the
-  firing ended, from its own center and through its own pixels.
-- **The seam.** Each row's last pixel touches its first, and the way from one column to another is
-  the shorter way around.
+  firing ended, from its own center and through its own pixels. How long a fiber takes is only
+  tested, apart from the limit below.
+- **The seam.** Only the rim and the foot are edges. Each row's last pixel touches its first, and
+  the way from one column to another is the shorter way around.
 - **No invented rates.** There's a rate just from the coolest tile to the hottest. It's the tile's
   own at a tile, and otherwise lies between its two neighbors'. A stretch of the firing is flagged
   just when it leaves that range, and then it adds no growth.

@@ -70,6 +70,15 @@ pub fn Wall.beside(self, pixel: Pixel, side: Side) -> Pixel? {
       and (@column_of(next) + 1) % @columns == @column_of(pixel)
   }
 
+  // Only the rim and the foot are edges.
+  claim if side == :above {
+    result == if @row_of(pixel) == 0 { none } else { pixel - @columns }
+  }
+
+  claim if side == :below {
+    result == if @row_of(pixel) == @rows - 1 { none } else { pixel + @columns }
+  }
+
   match side {
     :left => if @column_of(pixel) == 0 { pixel + @columns - 1 } else { pixel - 1 }
     :right => if @column_of(pixel) == @columns - 1 { pixel + 1 - @columns } else { pixel + 1 }
