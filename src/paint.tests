@@ -1,5 +1,6 @@
 import shading { rgb }
 import ./glazes { Glaze }
+import ./plan
 import ./samples { sample_preview }
 
 // Only a crystal has any blue in it.
@@ -40,6 +41,88 @@ test "a cooler ring is paler, in every glaze" {
   palette = each(Glaze.all).palette()
   expect ring_color(preview, palette, 12_900_000).g
     > ring_color(preview, palette, 5_000_000).g + 0.2
+}
+
+// Crystals grow 4 mm an hour at any temperature, so five rings end at 4, 6, 10, 12 and 16 mm. The
+// wall is 71 by 40 mm.
+const five_rings = """
+  mug 22.6 mm across 40 mm tall
+  tile 800 grows 4 mm/h
+  tile 1200 grows 4 mm/h
+  start 1150
+  hold 1 h
+  ramp 1000 at 300/h
+  hold 1 h
+  ramp 1100 at 200/h
+  hold 1 h
+
+  """
+
+const columns = 284
+const pixel_mm = 0.25
+
+fn five_ring_preview(more_lines: Str) -> Preview {
+  Preview.new(plan.parse(five_rings + more_lines), columns, 1)
+}
+
+// The kiln's temperature when growth had got this far, worked out by hand.
+fn degrees_at(mm: F64) -> F64 {
+  1150.0 - 75.0 * (mm - 4.0).clamp(0.0, 2.0) + 50.0 * (mm - 10.0).clamp(0.0, 2.0)
+}
+
+// A crystal is red at 1000 degrees and blue at 1200. All else is black, so light and shade change
+// how bright a pixel is, but not how much of it is blue.
+fn thermometer() -> Palette {
+  black = rgb(0, 0, 0)
+  Palette { thin: black, thick: black, cool: black, warm: rgb(0.8, 0, 0), hot: rgb(0, 0, 0.8) }
+}
+
+fn Picture.brightness(self, pixel: Int) -> Int { Int(@bytes[pixel * 3]) + @bytes[pixel * 3 + 2] }
+
+// How much more blue a pixel has than its temperature gives it, in levels out of 255.
+fn Picture.extra_blue(self, pixel: Int, degrees: F64) -> F64 {
+  F64(@bytes[pixel * 3 + 2]) - F64(@brightness(pixel)) * (degrees - 1000.0) / 200.0
+}
+
+test "a pixel shows the temperature at which it grew, or the fine line that begins its ring" {
+  preview = five_ring_preview("chance 10\nseed 0 mm around 20 mm up")
+  picture = paint(preview, thermometer())
+  var lines_seen = Set<Int>(), late_pixels = 0
+  for pixel, owner in preview.owners {
+    arrival = owner else continue
+    mm = F64(arrival.reach) / 1e6
+    inner = [4, 6, 10, 12].last_where(edge => F64(edge) <= mm) else -99
+    pixels_in = (mm - F64(inner)) / pixel_mm
+    extra = picture.extra_blue(pixel, degrees_at(mm))
+    is_bright = picture.brightness(pixel) > 100
+    if pixels_in >= 2.2 {
+      expect extra.abs() < 1.0
+      if is_bright and preview.race.crystals[arrival.crystal].born > 4_000_000 { late_pixels += 1 }
+    } else if 0.5 <= pixels_in <= 1.0 and is_bright {
+      expect extra > 4.0
+      lines_seen.add(inner)
+    }
+  }
+
+  // Every line was looked at, and so were crystals that missed the first ring.
+  expect lines_seen.size == 4 and late_pixels > 1000
+}
+
+test "a ring shows even between two holds at one temperature" {
+  text = five_rings.replace("ramp 1100 at 200/h", "ramp 799 at 100000/h\nramp 1000 at 100000/h")
+  preview = Preview.new(plan.parse(text + "chance 0\nseed 35 mm around 20 mm up"), columns, 1)
+  picture = paint(preview, thermometer())
+
+  // The second hold is pure red, and the last would be too, but for the line at 10 mm.
+  var blue_pixels = 0
+  for pixel, owner in preview.owners {
+    if owner is some(arrival) and arrival.reach > 7_000_000 and picture.bytes[pixel * 3 + 2] > 0 {
+      expect 10_000_000 < arrival.reach < 10_600_000
+      blue_pixels += 1
+    }
+  }
+
+  expect blue_pixels > 200  // The line is over 200 pixels long.
 }
 
 expect Picture { columns: 2, rows: 1, bytes: copy "abcdef".bytes }.ppm()
