@@ -125,5 +125,82 @@ test "a ring shows even between two holds at one temperature" {
   expect blue_pixels > 200  // The line is over 200 pixels long.
 }
 
+fn Picture.color(self, pixel: Int) -> [u8] { @bytes[pixel * 3..pixel * 3 + 3] }
+
+// Gray crystals with white highlights on black glaze, which show just the light and shade.
+fn grays() -> Palette {
+  gray = rgb(0.5, 0.5, 0.5)
+  Palette { ..thermometer(), cool: rgb(1, 1, 1), warm: gray, hot: gray }
+}
+
+// Seeds halfway up the wall, at these distances from the seam in mm.
+fn seeded_at(places: [Int]) -> Preview {
+  five_ring_preview("chance 0\n" + places.map(mm => "seed {mm} mm around 20 mm up\n").join(""))
+}
+
+fn touches_another(preview: Preview, pixel: Int, crystal: Int) -> Bool {
+  start = pixel - pixel % columns
+  left = start + (pixel + columns - 1) % columns
+  right = start + (pixel + 1) % columns
+  [left, right, pixel - columns, pixel + columns].any(
+    next => preview.owners.get(next) is some(some(other)) and other.crystal != crystal
+  )
+}
+
+test "a crystal looks as it would alone, apart from a groove where it meets another" {
+  // They meet on the seam. A seed's shape goes by its place in the list, so to see one alone, the
+  // other is moved out of its reach.
+  met = seeded_at([61, 10])
+  (crystal, places) = each((0, [61, 26]), (1, [45, 10]))
+  alone = seeded_at(places)
+  met_picture = paint(met, grays())
+  alone_picture = paint(alone, grays())
+  var groove = 0, elsewhere = 0
+  for pixel, owner in met.owners {
+    if owner?.crystal != crystal or owner != alone.owners[pixel] { continue }
+    if touches_another(met, pixel, crystal) {
+      expect met_picture.brightness(pixel) * 10 <= alone_picture.brightness(pixel) * 9
+      groove += 1
+    } else {
+      expect met_picture.color(pixel) == alone_picture.color(pixel)
+      elsewhere += 1
+    }
+  }
+
+  expect groove > 50 and elsewhere > 8000
+}
+
+test "each crystal has a pale eye at its own center" {
+  preview = five_ring_preview("chance 10\nseed 0 mm around 20 mm up")
+  picture = paint(preview, Palette { ..thermometer(), cool: rgb(0, 1, 0) })
+  var eyes = 0
+  for index, crystal in preview.race.crystals {
+    if preview.owners[crystal.center]?.crystal != index { continue }
+    expect picture.brightness(crystal.center) == 0 and picture.color(crystal.center)[1] > 0
+    eyes += 1
+  }
+
+  expect eyes > 3
+}
+
+test "a crystal is shaded by its own petals, darker in the notches between them" {
+  preview = seeded_at([18, 53])
+  picture = paint(preview, grays())
+  index = each(0, 1)
+  crystal = preview.race.crystals[index]
+  var notches = List<Int>(), petals = List<Int>()
+  for pixel, owner in preview.owners {
+    arrival = owner else continue
+
+    // Only the plain middle of one ring is compared.
+    if arrival.crystal != index or not (7_000_000 < arrival.reach < 9_000_000) { continue }
+    notch = crystal.notch(preview.race.wall.offset(crystal.center, pixel).turn())
+    if notch > 0.4 { notches.push(picture.brightness(pixel)) }
+    if notch < 0.1 { petals.push(picture.brightness(pixel)) }
+  }
+
+  expect notches.sum() / notches.size * 10 < petals.sum() / petals.size * 9
+}
+
 expect Picture { columns: 2, rows: 1, bytes: copy "abcdef".bytes }.ppm()
   == "P6\n2 1\n255\nabcdef".bytes
