@@ -1,6 +1,9 @@
 // These tests run the real main on a simulated machine.
+import codec
 import server/scenarios { CommandResult, read_file, read_file_bytes, run_command, write_file }
-import ./samples { two_holds }
+import ./glazes { Glaze }
+import ./png
+import ./samples { sample_preview, two_holds }
 
 const one_seed = two_holds + "chance 0\nseed 0 mm around 20 mm up\n"
 
@@ -70,6 +73,40 @@ test "saves a PPM, which is the same each time, and prints the same report" with
     _ = run_command("plan --width 71 -o b.ppm")
     _ = run_command("plan --width 71 -o c.ppm --luck 2")
     expect read_file_bytes("b.ppm") == picture and read_file_bytes("c.ppm") != picture
+  })
+}
+
+test "both formats show the plan's glaze, at the width and luck that were asked for"
+    with scenarios {
+  glaze = each(Glaze.all)
+  picture = paint.paint(sample_preview("chance 10", columns: 50, luck: 7), glaze.palette())
+  with_plan(two_holds + "chance 10\nglaze {glaze.name}", () => {
+    _ = run_command("plan --width 50 --luck 7 -o a.ppm")
+    _ = run_command("plan --width 50 --luck 7 -o a.svg")
+    expect read_file_bytes("a.ppm") == picture.ppm()
+    expect read_file("a.svg") is some(page) and page.contains(codec.base64(png.encode(picture)))
+  })
+}
+
+test "each glaze's crystals are the color that it's named for, and cobalt is the default"
+    with scenarios {
+  // The red, green and blue of a pixel, from the strongest to the weakest.
+  (line, order) = each(
+    ("", "bgr"),
+    ("glaze cobalt", "bgr"),
+    ("glaze copper", "gbr"),
+    ("glaze iron", "rgb"),
+    ("glaze rose", "rbg"),
+  )
+  with_plan(one_seed + line, () => {
+    _ = run_command("plan --width 71 -o a.ppm")
+    picture = read_file_bytes("a.ppm") else panic("it was saved")
+    color = picture[13 + (20 * 71 + 5) * 3..]  // This is 5 mm to the right of the seed.
+    expect [(color[0], "r"), (color[1], "g"), (color[2], "b")].sorted()
+        .reversed()
+        .map(((_, name)) => name)
+        .join("")
+      == order
   })
 }
 

@@ -13,6 +13,14 @@ test "the page has the wall, a band for each ring, and the report with its flags
   expect page.contains("held at 1100 °C for 2 h") and page.contains("hotter than any tile")
 }
 
+test "the chart's bands have the colors of the plan's glaze" {
+  // The holds are at the hottest tile and the coolest, and the ramp's middle is halfway.
+  fills = page_for("glaze iron")
+    .split_text("<polygon")[1..]
+    .map(band => copy band.split('#').get(1)?.first_bytes(6))
+  expect fills == ["a85a1c", "dca444", "f5e6b8"]
+}
+
 test "a firing that grows nothing still has a page" {
   page = page_for("melt 1300 at 100/h")
   expect page.count("<polygon") == 0 and page.contains("No rings")
