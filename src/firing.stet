@@ -4,6 +4,8 @@
 // radius in nanometers of a crystal that started first and has met nothing.
 import ./tiles { Rate, Temperature, Tiles }
 
+part proofs/firing
+
 pub const ms_per_hour = 3_600_000
 pub const nm_per_mm = 1_000_000
 
@@ -12,6 +14,9 @@ pub const max_steps = 1000
 
 pub type DegreesPerHour = Int where 1 <= it <= 100_000
 pub type HoldMs = Int where 0 <= it <= 1000 * ms_per_hour
+
+// The longest span is a ramp through every temperature, at a degree an hour.
+pub type SpanMs = Int where 0 <= it <= 3000 * ms_per_hour
 
 pub type Action =
   | hold(HoldMs)
@@ -28,7 +33,7 @@ pub data Span {
   from: Temperature,
   to: Temperature,
   begins_ms: Size,
-  length_ms: Size,
+  length_ms: SpanMs,
   is_molten: Bool,
   rates: (Rate, Rate)?,  // The rates at `from` and `to`, or none if either is unmeasured.
   reach_before: Size,
@@ -40,6 +45,7 @@ pub fn Span.ends_ms(self) -> Size { @begins_ms + @length_ms }
 // How far the reach advances in the span's first `elapsed_ms`.
 pub fn Span.growth_after(self, elapsed_ms: Size) -> Size {
   require elapsed_ms <= @length_ms
+  claim never panics
   claim if @rates is none or not @is_molten { result == 0 }
 
   // Growth is never faster than the faster of the two measured rates.
@@ -47,10 +53,31 @@ pub fn Span.growth_after(self, elapsed_ms: Size) -> Size {
     result * ms_per_hour <= max(first, last) * 1000 * elapsed_ms
   }
 
+  // It's the time that has passed times the mean rate in that time, rounded down just once.
+  claim if @rates is some((first, last)) and @is_molten and elapsed_ms > 0 {
+    result == scaled_growth(first, last, @length_ms, elapsed_ms) / (7200 * @length_ms)
+  }
+
   (first, last) = @rates else return 0
   if not @is_molten or elapsed_ms == 0 { return 0 }
-  latest = first + (last - first) * elapsed_ms / @length_ms
-  (first + latest) * elapsed_ms / (2 * ms_per_hour / 1000)
+  length = i128(@length_ms)
+  elapsed = i128(elapsed_ms)
+  Int((2 * first * length + (last - first) * elapsed) * elapsed / (2 * ms_per_hour / 1000 * length))
+}
+
+// The area under a rate that runs straight from `first` to `last`, times twice the length.
+spec fn scaled_growth(first: Int, last: Int, length: Int, elapsed: Int) -> Int {
+  (first * (2 * length - elapsed) + last * elapsed) * elapsed
+}
+
+// Growth never goes backward, so no moment in a span is beyond the span's end.
+pub proof fn growth_only_advances(span: Span, earlier_ms: Size, later_ms: Size) {
+  require earlier_ms <= later_ms <= span.length_ms
+  claim span.growth_after(earlier_ms) <= span.growth_after(later_ms)
+
+  if span.rates is some((first, last)) and earlier_ms > 0 {
+    area_grows(first, last, span.length_ms, earlier_ms, later_ms)
+  }
 }
 
 pub fn Span.growth(self) -> Size { @growth_after(@length_ms) }
@@ -107,7 +134,7 @@ fn Firing.add(
   line: Int,
   from: Temperature,
   to: Temperature,
-  length_ms: Size,
+  length_ms: SpanMs,
   is_molten: Bool,
 ) {
   rates = rates_of(@tiles, from, to)

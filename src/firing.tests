@@ -11,6 +11,22 @@ test "a ramp grows at the mean of the rates that it passes" {
   expect firing.spans[0].growth_after(ms_per_hour * 5 / 2) == 5 * nm_per_mm
 }
 
+// A ramp of 100 hours, between tiles with these rates in micrometers an hour.
+fn slow_ramp(first: Rate, last: Rate) -> Span {
+  tiles = Tiles.of([
+    Tile { temperature: 1000, rate: first },
+    Tile { temperature: 1100, rate: last },
+  ]) else panic("these are valid")
+  steps: List<Step> = [Step { line: 1, action: :ramp(1100, 1) }]
+  Firing.new(tiles, Schedule { start: 1000, steps }).spans[0]
+}
+
+test "partway through a ramp, the rate isn't rounded to a whole micrometer an hour" {
+  expect slow_ramp(1, 0).growth() == 50_000 and slow_ramp(0, 1).growth() == 50_000
+  expect slow_ramp(1, 0).growth_after(90 * ms_per_hour) == 49_500
+  expect slow_ramp(0, 1).growth_after(90 * ms_per_hour) == 40_500
+}
+
 test "only the measured part of a ramp grows, in either direction" {
   expect fire(20, [:ramp(1300, 20)]).reach() == 23 * nm_per_mm
   expect fire(1300, [:ramp(20, 20)]).reach() == 23 * nm_per_mm
