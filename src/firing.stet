@@ -94,25 +94,62 @@ spec fn is_honest(span: Span, tiles: Tiles) -> Bool {
   }
 }
 
+spec fn passes_no_tile(from: Int, to: Int, tiles: Tiles) -> Bool {
+  every tile in tiles.all { not (min(from, to) < tile.temperature < max(from, to)) }
+}
+
+// The time and the reach start at 0, and each span takes them up where the last left off.
+pub spec fn is_unbroken(spans: [Span]) -> Bool {
+  every at, span in spans {
+    if at == 0 {
+      span.begins_ms == 0 and span.reach_before == 0
+    } else {
+      span.begins_ms == spans[at - 1].begins_ms + spans[at - 1].length_ms
+        and span.reach_before == spans[at - 1].reach_before + spans[at - 1].growth()
+    }
+  }
+}
+
 pub type Firing { pub readonly tiles: Tiles, pub readonly spans: List<Span> }
   claim every span in @spans { is_honest(span, @tiles) }
+  claim every span in @spans { passes_no_tile(span.from, span.to, @tiles) }
+  claim is_unbroken(@spans)
 
 pub fn Firing.new(tiles: Tiles, schedule: Schedule) -> Firing {
+  claim result.tiles == tiles
+  claim schedule.is_cut_into(result.spans, schedule.steps.size)
+
   var firing = Firing { tiles, spans: [] }, temperature = schedule.start
   last_melt = schedule.steps.find_last_where(step => step.action is :melt(_, _))
   for index, step in schedule.steps {
+    invariant firing.tiles == tiles and temperature == schedule.temperature_after(index)
+    invariant schedule.is_cut_into(firing.spans, index)
+
     is_molten = index > (last_melt else -1)
+    spec before = firing.spans
+    spec from = temperature
     match step.action {
       :hold(length_ms) => if length_ms > 0 {
         firing.add(step.line, temperature, temperature, length_ms, is_molten)
       }
       :ramp(to, pace) | :melt(to, pace) => while temperature != to {
+        invariant firing.tiles == tiles
+        invariant before.size <= firing.spans.size and firing.spans[..before.size] == before
+        invariant heads_for(firing.spans[before.size..], from, to, pace)
+        invariant ends_at(firing.spans[before.size..], from) == temperature
+        invariant every span in firing.spans[before.size..] {
+          span.line == step.line and span.is_molten == is_molten
+        }
+
         stop = next_stop(tiles, temperature, to)
         length_ms = (stop - temperature).abs() * ms_per_hour / pace
         firing.add(step.line, temperature, stop, length_ms, is_molten)
         temperature = stop
       }
     }
+
+    prove carries_out(firing.spans[before.size..], step, from, is_molten)
+    proof takes_one_more(schedule, firing.spans, before.size, index, is_molten)
   }
 
   firing
@@ -120,6 +157,10 @@ pub fn Firing.new(tiles: Tiles, schedule: Schedule) -> Firing {
 
 // The first tile's temperature that a ramp passes, or else its end.
 fn next_stop(tiles: Tiles, from: Temperature, to: Temperature) -> Temperature {
+  require from != to
+  claim from < result <= to or to <= result < from
+  claim passes_no_tile(from, result, tiles)
+
   passed = if from < to {
     tiles.all.first_where(tile => from < tile.temperature < to)
   } else {
@@ -137,6 +178,8 @@ fn Firing.add(
   length_ms: SpanMs,
   is_molten: Bool,
 ) {
+  proved require passes_no_tile(from, to, @tiles)
+
   rates = rates_of(@tiles, from, to)
   @spans.push(Span {
     line,
@@ -157,4 +200,54 @@ fn rates_of(tiles: Tiles, from: Temperature, to: Temperature) -> (Rate, Rate)? {
 pub fn Firing.length_ms(self) -> Size { @spans.last().map(span => span.ends_ms()) else 0 }
 
 // The reach when the firing ends.
-pub fn Firing.reach(self) -> Size { @spans.last().map(span => span.reach_after()) else 0 }
+pub fn Firing.reach(self) -> Size {
+  claim result == @spans.sum(span => span.growth())
+
+  proof adds_up(@spans)
+  @spans.last().map(span => span.reach_after()) else 0
+}
+
+// The spans are just those of the schedule's first `count` steps, in order.
+pub spec fn Schedule.is_cut_into(self, spans: [Span], count: Int) -> Bool {
+  decreases max(count, 0)
+
+  if not (0 < count <= @steps.size) { return count == 0 and spans.size == 0 }
+  is_molten = every later in count - 1..@steps.size { @steps[later].action is not :melt(_, _) }
+  any cut in 0..=spans.size {
+    @is_cut_into(spans[..cut], count - 1)
+      and carries_out(spans[cut..], @steps[count - 1], @temperature_after(count - 1), is_molten)
+  }
+}
+
+spec fn Schedule.temperature_after(self, count: Int) -> Int {
+  if not (0 < count <= @steps.size) { return @start }
+  match @steps[count - 1].action {
+    :hold(_) => @temperature_after(count - 1)
+    :ramp(to, _) | :melt(to, _) => to
+  }
+}
+
+spec fn carries_out(spans: [Span], step: Step, from: Int, is_molten: Bool) -> Bool {
+  opaque
+  (every span in spans { span.line == step.line and span.is_molten == is_molten })
+    and match step.action {
+      :hold(0) => spans.size == 0
+      :hold(length_ms) =>
+        spans is [span] and span.from == from and span.to == from and span.length_ms == length_ms
+      :ramp(to, pace) | :melt(to, pace) =>
+        heads_for(spans, from, to, pace) and ends_at(spans, from) == to
+    }
+}
+
+// Each span goes on from the last, gets nearer to `to`, and takes the time that the pace says.
+spec fn heads_for(spans: [Span], from: Int, to: Int, pace: DegreesPerHour) -> Bool {
+  every at, span in spans {
+    span.from == (if at == 0 { from } else { spans[at - 1].to })
+      and (span.from < span.to <= to or to <= span.to < span.from)
+      and span.length_ms == (span.to - span.from).abs() * 3_600_000 / pace
+  }
+}
+
+spec fn ends_at(spans: [Span], from: Int) -> Int {
+  if spans.size == 0 { from } else { spans[spans.size - 1].to }
+}

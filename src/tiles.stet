@@ -54,6 +54,13 @@ pub fn Tiles.rate_at(self, temperature: Temperature) -> Rate? {
     }
   }
 
+  // It's on the straight line between them, to within a micrometer an hour.
+  claim every i in 1..@all.size {
+    if @all[i - 1].temperature < temperature < @all[i].temperature {
+      result is some(rate) and is_on_line(@all[i - 1], @all[i], temperature, rate)
+    }
+  }
+
   index = try @all.find_where(tile => tile.temperature >= temperature)
   hotter = @all[index]
   if hotter.temperature == temperature { return hotter.rate }
@@ -64,7 +71,14 @@ pub fn Tiles.rate_at(self, temperature: Temperature) -> Rate? {
 fn between(cooler: Tile, hotter: Tile, temperature: Temperature) -> Rate {
   require cooler.temperature < temperature < hotter.temperature
   claim min(cooler.rate, hotter.rate) <= result <= max(cooler.rate, hotter.rate)
+  claim is_on_line(cooler, hotter, temperature, result)
 
   rise = (hotter.rate - cooler.rate) * (temperature - cooler.temperature)
   cooler.rate + rise / (hotter.temperature - cooler.temperature)
+}
+
+spec fn is_on_line(cooler: Tile, hotter: Tile, temperature: Int, rate: Int) -> Bool {
+  below = temperature - cooler.temperature
+  above = hotter.temperature - temperature
+  (rate * (below + above) - (cooler.rate * above + hotter.rate * below)).abs() < below + above
 }
