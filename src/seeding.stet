@@ -1,7 +1,7 @@
 // Decides where and when crystals start: at the potter's seeds, and by chance.
 import random
 import ./crystal { Crystal }
-import ./firing { Firing, ms_per_hour }
+import ./firing { Firing, growth_only_advances, ms_per_hour }
 import ./wall { Spot, Wall }
 
 // Thousandths of a crystal, on each 100 cm² of bare glaze, in each hour of growth.
@@ -15,9 +15,34 @@ pub data Seeding { seeds: List<Spot>, chance: Chance }
 // The potter's seeds come first, in her order, and start as soon as anything can grow. Chance takes
 // no notice of what's covered, so some of the rest will find their pixel taken.
 pub fn Seeding.crystals(self, firing: Firing, wall: Wall, luck: Int) -> List<Crystal> {
+  claim if succeeds { @accounts_for(result, firing, wall) }
+
   var shapes = random.stream(luck, 0)
   seeded = @seeds.map(spot => new_crystal(wall.pixel_at(spot), 0, edit shapes))
+  prove every index, spot in @seeds {
+    wall.is_under(seeded[index].center, spot) and seeded[index].born == 0
+  }
+
   seeded + by_chance(firing, wall, @chance, luck)
+}
+
+// Each seed has its crystal, and any others start while something can grow.
+pub spec fn Seeding.accounts_for(self, crystals: [Crystal], firing: Firing, wall: Wall) -> Bool {
+  @seeds.size <= crystals.size
+    and (if @chance == 0 { crystals.size == @seeds.size })
+    and every index, crystal in crystals {
+      if index < @seeds.size {
+        wall.is_under(crystal.center, @seeds[index]) and crystal.born == 0
+      } else {
+        starts_during_growth(crystal, firing)
+      }
+    }
+}
+
+spec fn starts_during_growth(crystal: Crystal, firing: Firing) -> Bool {
+  any span in firing.spans {
+    span.growth() > 0 and span.reach_before <= crystal.born <= span.reach_before + span.growth()
+  }
 }
 
 fn new_crystal(center: Size, born: Size, edit rng: random.Rng) -> Crystal {
@@ -27,6 +52,11 @@ fn new_crystal(center: Size, born: Size, edit rng: random.Rng) -> Crystal {
 // A Poisson process whose clock runs only while crystals grow. The same luck gives the same spots
 // at any picture size and for any schedule, so that two schedules can be compared.
 fn by_chance(firing: Firing, wall: Wall, chance: Chance, luck: Int) -> List<Crystal> {
+  claim if chance == 0 { succeeds and result.is_empty() }
+  claim if succeeds {
+    every crystal in result { starts_during_growth(crystal, firing) }
+  }
+
   var crystals = List<Crystal>(), rng = random.stream(luck, 1)
   if chance == 0 { return crystals }
   around = wall.mug.circumference()
@@ -41,6 +71,7 @@ fn by_chance(firing: Firing, wall: Wall, chance: Chance, luck: Int) -> List<Crys
       elapsed_ms = due_ms.floor().to_int() else panic("it's within the span")
       spot = Spot { around: rng.below(around), up: rng.below(wall.mug.tall) }
       born = span.reach_before + span.growth_after(elapsed_ms)
+      proof growth_only_advances(span, elapsed_ms, span.length_ms)
       crystals.push(new_crystal(wall.pixel_at(spot), born, edit rng))
       due_ms += wait(mean_wait_ms, edit rng)
     }

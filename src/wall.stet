@@ -43,11 +43,24 @@ pub fn Wall.pixel_nm(self) -> Size { @mug.circumference() * 1000 / @columns }
 
 pub fn Wall.pixel_at(self, spot: Spot) -> Pixel {
   require @mug.has(spot)
+  claim @is_under(result, spot)
 
   // A full turn is back at the seam, and the foot's own edge is in the last row.
   column = spot.around * @columns / @mug.circumference() % @columns
   row = min((@mug.tall - spot.up) * @rows / @mug.tall, @rows - 1)
   row * @columns + column
+}
+
+// The spot is inside this pixel of the wall, or on its edge.
+pub spec fn Wall.is_under(self, pixel: Pixel, spot: Spot) -> Bool {
+  opaque
+  turn = @mug.circumference()
+  around = if spot.around == turn { 0 } else { spot.around }
+  column = pixel % @columns
+  row = pixel / @columns
+  row < @rows
+    and column * turn <= around * @columns <= (column + 1) * turn
+    and row * @mug.tall <= (@mug.tall - spot.up) * @rows <= (row + 1) * @mug.tall
 }
 
 pub type Side = left | right | above | below
