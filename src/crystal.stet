@@ -27,7 +27,7 @@ const fiber_lag = 0.04
 pub const max_lag = petal_lag + bundle_lag + fiber_lag
 
 // How much longer than the measured rate says a fiber takes, as a share of that time.
-fn Crystal.lag(self, turn: F64) -> F64 {
+pub fn Crystal.lag(self, turn: F64) -> F64 {
   petal_lag * @notch(turn) + bundle_lag * @ripple(turn, 61) + fiber_lag * @ripple(turn, 283)
 }
 

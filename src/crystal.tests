@@ -2,6 +2,8 @@ import ./samples { small_wall }
 
 fn degrees(index: Int) -> F64 { F64(index) / 360.0 }
 
+expect max_lag <= 0.3
+
 test "fibers differ, and the longest nearly keep up with the measured rate" (shape: Shape) {
   crystal = Crystal { center: 0, born: 0, shape }
   lags = List.filled_by(361, index => crystal.lag(degrees(index)))

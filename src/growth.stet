@@ -17,12 +17,21 @@ pub data Race { wall: Wall, crystals: List<Crystal>, limit: Size }
 
 // The least time in which a crystal crosses from a pixel to the next. Fibers that run diagonally
 // cross a pixel's side in 0.71 of its width, so this holds back only growth around an obstacle.
-fn Race.stride(self) -> Size { @wall.pixel_nm() * 2 / 3 + 1 }
+fn Race.stride(self) -> Size {
+  claim 0 < result and 66 * @wall.pixel_nm() <= 100 * result <= 70 * @wall.pixel_nm()
+
+  @wall.pixel_nm() * 2 / 3 + 1
+}
 
 // When a crystal that has made this arrival would get to `next`, a pixel beside it.
 fn Race.onward(self, arrival: Arrival, next: Pixel) -> Arrival {
   claim result.crystal == arrival.crystal and result.reach > arrival.reach
   claim result.reach >= @crystals[arrival.crystal].reach_needed(@wall, next)
+
+  // Even a detour takes time, and nothing else holds a fiber back.
+  claim 100 * (result.reach - arrival.reach) >= 66 * @wall.pixel_nm()
+  claim result.reach == @crystals[arrival.crystal].reach_needed(@wall, next)
+    or 100 * (result.reach - arrival.reach) <= 70 * @wall.pixel_nm()
 
   needed = @crystals[arrival.crystal].reach_needed(@wall, next)
   Arrival { crystal: arrival.crystal, reach: max(needed, arrival.reach + @stride()) }

@@ -1,9 +1,14 @@
+import math { tau }
 import ./crystal { Shape, max_lag }
 import ./samples { small_wall }
 
 const mm = 1_000_000
 const columns = 24
 const rows = 9
+
+// The mug is 23.999 mm around, and a crystal takes at least two thirds of a pixel to cross one.
+const pixel_nm = 999_958
+const least_step = 666_639
 
 type Column = Int where 0 <= it < columns
 type Row = Int where 0 <= it < rows
@@ -34,6 +39,16 @@ fn touching(pixel: Int) -> List<Int> {
   ].filter(next => 0 <= next < columns * rows)
 }
 
+// When a fiber gets to a pixel. Only its lag comes from the code, since the petals are made up.
+fn fiber_time(crystal: Crystal, pixel: Int) -> Int {
+  apart = pixel % columns - crystal.center % columns
+  right = [apart + columns, apart, apart - columns].min_by(way => way.abs()) else panic("it has 3")
+  down = pixel / columns - crystal.center / columns
+  length = (F64(right * right + down * down).sqrt() * F64(pixel_nm)).ceil()
+  delay = length * crystal.lag(0.5 + F64(down).atan2(F64(right)) / tau)
+  crystal.born + ((length + delay.floor()).to_int() else panic("this is finite"))
+}
+
 // Looks at every way that any crystal could take a bare pixel, takes the earliest, and starts over.
 fn model(race: Race) -> List<Arrival?> {
   var owners = List<Arrival?>.filled(columns * rows, none)
@@ -42,8 +57,8 @@ fn model(race: Race) -> List<Arrival?> {
   while moves.min() is some((reach, crystal, pixel)) and reach < race.limit {
     owners[pixel] = Arrival { crystal, reach }
     for next in touching(pixel) {
-      fiber = race.crystals[crystal].reach_needed(race.wall, next)
-      moves.push((max(fiber, reach + race.stride()), crystal, next))
+      fiber = fiber_time(race.crystals[crystal], next)
+      moves.push((max(fiber, reach + least_step), crystal, next))
     }
 
     moves.retain(((_, _, target)) => owners[target] is none)
@@ -77,6 +92,20 @@ test "each crystal is in one piece, around its center" (starts: Starts, limit: E
     }
 
     expect found.size == owners.count(owner => owner?.crystal == index)
+  }
+}
+
+test "no crystal jumps ahead, even around a neighbor" (starts: Starts, limit: Early) {
+  race = race_of(starts, limit)
+  owners = race.run()
+  for pixel, owner in owners {
+    arrival = owner else continue
+    expect pixel == race.crystals[arrival.crystal].center
+      or touching(pixel).any(
+        from => owners[from] is some(earlier)
+          and earlier.crystal == arrival.crystal
+          and earlier.reach + least_step <= arrival.reach
+      )
   }
 }
 

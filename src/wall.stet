@@ -11,6 +11,9 @@ pub data Mug { across: MugSize, tall: MugSize }
 pub data Spot { around: Micrometers, up: Micrometers }
 
 pub fn Mug.circumference(self) -> Micrometers {
+  claim never panics
+  claim (result * 1_000_000 - @across * 3_141_593).abs() <= 2_000_000
+
   (F64(@across) * pi).round().to_int() else panic("a mug's size is finite")
 }
 
@@ -39,7 +42,12 @@ pub fn Wall.column_of(self, pixel: Pixel) -> Size { pixel % @columns }
 pub fn Wall.row_of(self, pixel: Pixel) -> Size { pixel / @columns }
 
 // The side of one pixel, in nanometers.
-pub fn Wall.pixel_nm(self) -> Size { @mug.circumference() * 1000 / @columns }
+pub fn Wall.pixel_nm(self) -> Size {
+  claim result * @columns <= @mug.circumference() * 1000 < (result + 1) * @columns
+  claim result >= 150
+
+  @mug.circumference() * 1000 / @columns
+}
 
 pub fn Wall.pixel_at(self, spot: Spot) -> Pixel {
   require @mug.has(spot)
