@@ -44,17 +44,7 @@ fn is_sooner(a: Tip, b: Tip) -> Bool { a.arrival.reach < b.arrival.reach }
 
 // Returns each pixel's owner, or none where the glaze stays bare.
 pub fn Race.run(self) -> List<Arrival?> {
-  claim result.size == @wall.size()
-
-  // No crystal could have come sooner than a pixel's owner, or in time to take a bare pixel, either
-  // by starting there or by growing from the pixel beside it.
-  claim every index in 0..@crystals.size { @has_started(result, index) }
-  claim every pixel, owner in result {
-    if owner is some(arrival) { @has_spread(result, pixel, arrival) }
-  }
-
-  // Each owner really did get there before the firing ended, and by way of its own pixels.
-  claim @all_earned(result, Int.max_value())
+  claim @ends_with(result)
 
   var owners = List<Arrival?>.filled(@wall.size(), none), tips = Heap<Tip>()
   for index, crystal in @crystals {
@@ -138,7 +128,7 @@ fn Race.offer(
   claim @all_earned(owners, now) and is_queue(tips.items(), now)
   claim advances(old owners, (old tips).items(), owners, tips.items())
   claim keeps_final(old owners, owners, now)
-  claim @is_answered(owners, pixel, arrival.reach)
+  claim @is_answered(owners, pixel, arrival)
 
   if arrival.reach >= @limit { return }
   if owners[pixel] is some(owner) and not arrival.beats(owner) { return }
@@ -147,15 +137,46 @@ fn Race.offer(
   proof still_earned(self, old owners, owners, pixel, arrival, now, now)
 }
 
-// An arrival at this reach is too late for the firing, or the pixel's owner came no later.
-spec fn Race.is_answered(self, owners: [Arrival?], pixel: Int, reach: Int) -> Bool {
-  reach >= @limit
-    or (0 <= pixel < owners.size and owners[pixel] is some(owner) and owner.reach <= reach)
+// What's true of the owners once the race has been run.
+pub spec fn Race.ends_with(self, owners: [Arrival?]) -> Bool {
+  // No crystal could have come sooner than a pixel's owner, or in time to take a bare pixel, either
+  // by starting there or by growing from the pixel beside it.
+  is_first_come = (every index in 0..@crystals.size { @has_started(owners, index) })
+    and every pixel, owner in owners {
+      if owner is some(arrival) { @has_spread(owners, pixel, arrival) }
+    }
+
+  // Each owner really did get there before the firing ended, and by way of its own pixels.
+  owners.size == @wall.size() and is_first_come and @all_earned(owners, Int.max_value())
+}
+
+// No crystal has a pixel that's as far from its center as the growth since its birth.
+pub proof fn none_outgrows(race: Race, owners: [Arrival?], pixel: Pixel) {
+  require race.ends_with(owners), pixel < owners.size
+  claim if owners[pixel] is some(arrival) {
+    race.crystals.get(arrival.crystal) is some(crystal)
+      and crystal.born < race.limit
+      and (pixel == crystal.center
+        or race.wall.distance(race.wall.offset(crystal.center, pixel)) < race.limit - crystal.born)
+  }
+}
+
+// `a` came sooner than `b`, or in a dead heat wasn't listed after it.
+spec fn is_no_later(a: Arrival, b: Arrival) -> Bool {
+  a.reach < b.reach or (a.reach == b.reach and a.crystal <= b.crystal)
+}
+
+// This arrival is too late for the firing, or the pixel's owner came no later.
+spec fn Race.is_answered(self, owners: [Arrival?], pixel: Int, arrival: Arrival) -> Bool {
+  arrival.reach >= @limit
+    or (0 <= pixel < owners.size and owners[pixel] is some(owner) and is_no_later(owner, arrival))
 }
 
 spec fn Race.has_started(self, owners: [Arrival?], index: Int) -> Bool {
-  0 <= index < @crystals.size
-    and @is_answered(owners, @crystals[index].center, @crystals[index].born)
+  0 <= index < @crystals.size and @is_answered(owners, @crystals[index].center, Arrival {
+    crystal: index,
+    reach: @crystals[index].born,
+  })
 }
 
 spec fn Race.has_spread(self, owners: [Arrival?], pixel: Pixel, arrival: Arrival) -> Bool {
@@ -171,7 +192,7 @@ spec fn Race.has_spread_to(
   side: Side,
 ) -> Bool {
   if pixel < @wall.size() and @wall.beside(pixel, side) is some(next) {
-    if @onward(arrival, next) returns later { @is_answered(owners, next, later.reach) }
+    if @onward(arrival, next) returns later { @is_answered(owners, next, later) }
   }
 }
 

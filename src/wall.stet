@@ -122,6 +122,10 @@ fn Wall.columns_between(self, from: Size, to: Size) -> Int {
 pub data Offset { right: Int, down: Int }
 
 pub fn Wall.offset(self, from: Pixel, to: Pixel) -> Offset {
+  claim (@column_of(from) + result.right).floor_mod(@columns) == @column_of(to)
+  claim -@columns < 2 * result.right <= @columns
+  claim @row_of(from) + result.down == @row_of(to)
+
   Offset {
     right: @columns_between(@column_of(from), @column_of(to)),
     down: @row_of(to) - @row_of(from),

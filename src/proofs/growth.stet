@@ -18,7 +18,7 @@ spec fn Race.none_forgotten(self, owners: [Arrival?], tips: [Tip]) -> Bool {
 // Owners only give way to earlier ones.
 spec fn improves(before: [Arrival?], after: [Arrival?]) -> Bool {
   after.size == before.size and every pixel, owner in before {
-    if owner is some(was) { after[pixel] is some(now) and now.reach <= was.reach }
+    if owner is some(was) { after[pixel] is some(now) and is_no_later(now, was) }
   }
 }
 
