@@ -7,17 +7,13 @@ pub data Ring { first: Size, last: Size, inner: Size, outer: Size }
 
 // The rings from the center outward.
 pub fn find_rings(firing: Firing) -> List<Ring> {
-  // All growth is in some ring.
-  claim every at, span in firing.spans {
-    if span.growth() > 0 { is_in_a_ring(result, at) }
-  }
-
-  // No ring hides a change in temperature: it's all one step, or all at one temperature.
-  claim every ring in result { has_one_cause(firing.spans, ring) }
+  claim are_rings_of(result, firing)
 
   var rings = List<Ring>()
   for at, span in firing.spans {
     invariant every ring in rings { ring.last < at and has_one_cause(firing.spans, ring) }
+    invariant every ring in rings { has_its_growth(firing.spans, ring) }
+    invariant fill(rings, if at == 0 { 0 } else { firing.spans[at - 1].reach_after() })
 
     if span.growth() == 0 { continue }
     if rings.last() is some(open)
@@ -41,6 +37,32 @@ fn continues(opening: Span, span: Span) -> Bool {
   }
 }
 
+pub spec fn are_rings_of(rings: [Ring], firing: Firing) -> Bool {
+  // All growth is in some ring.
+  (every at, span in firing.spans {
+    if span.growth() > 0 { is_in_a_ring(rings, at) }
+  })
+    // No ring hides a change in temperature: it's all one step, or all at one temperature.
+    and (every ring in rings { has_one_cause(firing.spans, ring) })
+    and (every ring in rings { has_its_growth(firing.spans, ring) })
+    and fill(rings, firing.reach())
+}
+
+// The ring's radii are the reach when its first span began, and when its last ended.
+spec fn has_its_growth(spans: [Span], ring: Ring) -> Bool {
+  ring.first <= ring.last < spans.size
+    and ring.inner == spans[ring.first].reach_before
+    and ring.outer == spans[ring.last].reach_before + spans[ring.last].growth()
+}
+
+// The rings run from the center out to `reach`, with no gap or overlap, and none is empty.
+pub spec fn fill(rings: [Ring], reach: Int) -> Bool {
+  reach == (if rings.size == 0 { 0 } else { rings[rings.size - 1].outer })
+    and every at, ring in rings {
+      ring.inner < ring.outer and ring.inner == if at == 0 { 0 } else { rings[at - 1].outer }
+    }
+}
+
 spec fn is_in_a_ring(rings: [Ring], at: Int) -> Bool {
   any ring in rings { ring.first <= at <= ring.last }
 }
@@ -58,6 +80,10 @@ spec fn has_one_cause(spans: [Span], ring: Ring) -> Bool {
 // The index of the ring that was growing when growth got to `reach`.
 pub fn ring_at(rings: [Ring], reach: Int) -> Size {
   require rings.last() is some(outermost) and reach < outermost.outer
+  claim result < rings.size
+  claim if reach >= 0 and fill(rings, rings[rings.size - 1].outer) {
+    rings[result].inner <= reach < rings[result].outer
+  }
 
   rings.partition_point(ring => ring.outer <= reach)
 }
