@@ -8,16 +8,12 @@ pub type Side = too_cool | too_hot
 pub data Flag { side: Side, first: Size, last: Size }
 
 pub fn find_flags(firing: Firing) -> List<Flag> {
-  // A span is flagged just when some of it is cooler or hotter than every tile.
-  claim every at, span in firing.spans {
-    is_flagged(result, at)
-      == (min(span.from, span.to) < firing.tiles.coolest()
-        or max(span.from, span.to) > firing.tiles.hottest())
-  }
+  claim are_flags_of(result, firing)
 
   var flags = List<Flag>()
   for at, span in firing.spans {
     invariant every flag in flags { flag.first <= flag.last < at }
+    invariant every flag in flags { is_on_its_side(flag, firing) }
 
     if span.rates is not none { continue }
     side: Side = if min(span.from, span.to) < firing.tiles.coolest() { :too_cool } else { :too_hot }
@@ -29,6 +25,26 @@ pub fn find_flags(firing: Firing) -> List<Flag> {
   }
 
   flags
+}
+
+// A span is flagged just when some of it is cooler or hotter than every tile.
+pub spec fn are_flags_of(flags: [Flag], firing: Firing) -> Bool {
+  (every flag in flags { is_on_its_side(flag, firing) }) and every at, span in firing.spans {
+    is_flagged(flags, at)
+      == (min(span.from, span.to) < firing.tiles.coolest()
+        or max(span.from, span.to) > firing.tiles.hottest())
+  }
+}
+
+// No part of the flag is within the tiles, or beyond their other end.
+spec fn is_on_its_side(flag: Flag, firing: Firing) -> Bool {
+  flag.first <= flag.last < firing.spans.size and every at in flag.first..=flag.last {
+    span = firing.spans[at]
+    match flag.side {
+      :too_cool => max(span.from, span.to) <= firing.tiles.coolest()
+      :too_hot => min(span.from, span.to) >= firing.tiles.hottest()
+    }
+  }
 }
 
 spec fn is_flagged(flags: [Flag], at: Int) -> Bool {

@@ -1,23 +1,38 @@
 // A plan, carried out. The report and the pictures all read this one result.
 import ./firing { Firing }
-import ./flags { Flag }
-import ./growth { Arrival, Race }
+import ./flags { Flag, are_flags_of }
+import ./growth { Arrival, Race, none_outgrows }
 import ./plan { Plan }
-import ./rings { Ring }
-import ./wall { Columns, Wall }
+import ./rings { Ring, are_rings_of }
+import ./wall { Columns, Pixel, Wall }
 
-pub data Preview {
-  plan: Plan,
-  firing: Firing,
-  rings: List<Ring>,
-  flags: List<Flag>,
-  race: Race,
-  owners: List<Arrival?>,
+pub type Preview {
+  pub readonly plan: Plan,
+  pub readonly firing: Firing,
+  pub readonly rings: List<Ring>,
+  pub readonly flags: List<Flag>,
+  pub readonly race: Race,
+  pub readonly owners: List<Arrival?>,
 }
+  // The firing is the plan's, and the rings and flags are the firing's.
+  claim @firing.tiles == @plan.tiles
+  claim @plan.schedule.is_cut_into(@firing.spans, @plan.schedule.steps.size)
+  claim are_rings_of(@rings, @firing)
+  claim are_flags_of(@flags, @firing)
+
+  // The race is on the plan's mug, from its seeds, and lasts just as long as the firing.
+  claim @race.wall.mug == @plan.mug and @race.wall.is_square()
+  claim @plan.seeding.accounts_for(@race.crystals, @firing, @race.wall)
+  claim @race.limit == @firing.reach()
+  claim @race.ends_with(@owners)
 
 pub data TooManyPixels {}
 
 pub fn Preview.new(take plan: Plan, columns: Columns, luck: Int) -> Preview {
+  claim if succeeds {
+    result.plan == old plan and result.race.wall.columns == columns
+  }
+
   wall = Wall.of(plan.mug, columns) else fail TooManyPixels {}
   firing = Firing.new(plan.tiles, plan.schedule)
   race = Race { wall, crystals: plan.seeding.crystals(firing, wall, luck), limit: firing.reach() }
@@ -32,11 +47,28 @@ pub fn Preview.new(take plan: Plan, columns: Columns, luck: Int) -> Preview {
   }
 }
 
+// No crystal has a pixel that's further from its center than the firing grew after its birth.
+pub proof fn no_crystal_is_too_large(preview: Preview, pixel: Pixel) {
+  require pixel < preview.owners.size
+  claim if preview.owners[pixel] is some(arrival) {
+    wall = preview.race.wall
+    preview.race.crystals.get(arrival.crystal) is some(crystal)
+      and (pixel == crystal.center
+        or crystal.born + wall.distance(wall.offset(crystal.center, pixel))
+          < preview.firing.spans.sum(span => span.growth()))
+  }
+
+  none_outgrows(preview.race, preview.owners, pixel)
+}
+
 // How many pixels are crystal.
 pub fn Preview.covered(self) -> Size { @owners.count(owner => owner is not none) }
 
 // How many pixels each ring has, in all the crystals together.
 pub fn Preview.ring_sizes(self) -> List<Size> {
+  claim result.size == @rings.size
+  claim result.sum() == @covered()
+
   var sizes = List<Size>.filled(@rings.size, 0)
   for owner in @owners {
     if owner is some(arrival) { sizes[rings.ring_at(@rings, arrival.reach)] += 1 }

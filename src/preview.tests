@@ -23,3 +23,24 @@ test "the coverage hardly depends on the picture's size" {
   expect 0.2 < share < 0.95
   expect (share - F64(fine.covered()) / F64(fine.owners.size)).abs() < 0.01
 }
+
+// The distance from the seed, in mm, of the furthest crystal pixel and of the nearest bare one.
+fn extent(preview: Preview, columns: Int) -> (F64, F64) {
+  var furthest = 0.0, nearest = F64.infinity()
+  for pixel, owner in preview.owners {
+    right = min(pixel % columns, columns - pixel % columns)
+    mm = F64(right).hypot(F64(pixel / columns)) * 71.0 / F64(columns)
+    if owner is none { nearest = min(nearest, mm) } else { furthest = max(furthest, mm) }
+  }
+
+  (furthest, nearest)
+}
+
+// By hand, the sample's three rings come to 2 × 5 + 0.5 × 3 + 1.5 × 1 = 13 mm.
+test "a seed grows to the size that the tiles give, and no further" {
+  columns = each(284, 500)
+  preview = sample_preview("chance 0\nseed 0 mm around 40 mm up", columns, luck: each(1..=4))
+  (furthest, nearest) = extent(preview, columns)
+  expect 12.3 < furthest < 13.0
+  expect nearest > 13.0 / 1.3
+}

@@ -31,10 +31,20 @@ pub data Wall { mug: Mug, columns: Columns, rows: Int } where 1 <= rows <= max_p
 
 // Returns none if the wall would have more than `max_pixels`.
 pub fn Wall.of(mug: Mug, columns: Columns) -> Wall? {
+  claim if result is some(wall) {
+    wall.mug == mug and wall.columns == columns and wall.is_square()
+  }
+
   around = mug.circumference()
   rows = max((mug.tall * columns + around / 2) / around, 1)
   if rows * columns > max_pixels { return none }
   Wall { mug, columns, rows }
+}
+
+// The rows make up the mug's height to within half a pixel, unless it's too short for even one.
+pub spec fn Wall.is_square(self) -> Bool {
+  excess = @rows * @mug.circumference() - @mug.tall * @columns
+  2 * excess.abs() <= @mug.circumference() or (@rows == 1 and excess > 0)
 }
 
 pub fn Wall.size(self) -> Size { @columns * @rows }
