@@ -68,13 +68,24 @@ pub fn Preview.covered(self) -> Size { @owners.count(owner => owner is not none)
 pub fn Preview.ring_sizes(self) -> List<Size> {
   claim result.size == @rings.size
   claim result.sum() == @covered()
+  claim every index, ring in @rings { result[index] == @owners.count(owner => is_in(owner, ring)) }
 
   var sizes = List<Size>.filled(@rings.size, 0)
-  for owner in @owners {
+  proof rings.never_overlap(@rings, @firing.reach())
+  for pixel, owner in @owners {
+    invariant sizes.size == @rings.size
+    invariant every index, ring in @rings {
+      sizes[index] == @owners[..pixel].count(done => is_in(done, ring))
+    }
+
     if owner is some(arrival) { sizes[rings.ring_at(@rings, arrival.reach)] += 1 }
   }
 
   sizes
+}
+
+spec fn is_in(owner: Arrival?, ring: Ring) -> Bool {
+  owner is some(arrival) and ring.inner <= arrival.reach < ring.outer
 }
 
 // How many crystals got started, of those that the potter seeded and of those left to chance.

@@ -63,6 +63,17 @@ pub spec fn fill(rings: [Ring], reach: Int) -> Bool {
     }
 }
 
+pub proof fn never_overlap(rings: [Ring], reach: Int) {
+  require fill(rings, reach)
+  claim every i in 0..rings.size {
+    every j in i + 1..rings.size { rings[i].outer <= rings[j].inner }
+  }
+
+  if rings.size > 1 {
+    never_overlap(rings[..rings.size - 1], rings[rings.size - 2].outer)
+  }
+}
+
 spec fn is_in_a_ring(rings: [Ring], at: Int) -> Bool {
   any ring in rings { ring.first <= at <= ring.last }
 }
