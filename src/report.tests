@@ -1,4 +1,5 @@
-import ./samples { sample_preview }
+import ./plan
+import ./samples { Move, Nearby, sample_preview }
 
 expect [59_999, 60_000, 3_599_000, 5_400_000].map(duration)
   == ["under a minute", "1 min", "1 h", "1 h 30 min"]
@@ -28,4 +29,185 @@ test "heat beyond the tiles is called out if it comes after growth" {
   expect write(sample_preview("ramp 1270 at 100/h")).ends_with(
     "\nCrystals had grown before flag 4, and may melt then. If so, write line 11 as `melt`.\n"
   )
+}
+
+test "a ring that follows several flags names them all" {
+  // The rate is 0 from 1200 to 1210 degrees, so nothing grows between the two trips above that.
+  report = write(sample_preview("""
+    tile 1200 grows 0 mm/h
+    tile 1210 grows 0 mm/h
+    melt 1100 at 100/h
+    ramp 1300 at 100/h
+    ramp 1205 at 100/h
+    ramp 1300 at 100/h
+    ramp 1100 at 100/h
+    """))
+  expect report.contains("cooled from 1200 to 1100 °C in 1 h, after flags 4-5\n")
+}
+
+test "the warning names the line that first took the kiln above the tiles" {
+  expect write(sample_preview("ramp 1270 at 100/h\nhold 1 h")).ends_with("line 11 as `melt`.\n")
+}
+
+// The model below follows the kiln a minute at a time, and shares no code with the firing. These
+// tiles are on lines 1 to 3, and the steps begin on line 7.
+const model_plan = """
+  tile 1000 grows 1 mm/h
+  tile 1100 grows 5 mm/h
+  tile 1140 grows 3 mm/h
+  mug 22.6 mm across 40 mm tall
+  chance 0
+
+  """
+
+// One minute of a firing, or a run of them. `mm` is the growth by its end.
+data Stretch { begins: Int, ends: Int, lines: (Int, Int), from: Int, to: Int, mm: F64, grows: Bool }
+
+fn Stretch.extend(edit self, next: Stretch) {
+  self = Stretch { ..next, begins: @begins, from: @from, lines: (@lines.0, next.lines.1) }
+}
+
+fn Stretch.line_text(self) -> Text {
+  if @lines.0 == @lines.1 { "{@lines.0}" } else { "{@lines.0}-{@lines.1}" }
+}
+
+fn minutes_of(start: Int, moves: [Move]) -> List<Stretch> {
+  var minutes = List<Stretch>(), degrees = start, mm = 0.0
+  for index, move in moves {
+    is_molten = not moves[index..].any(later => later is :melt_at(_))
+    (count, change) = match move {
+      :wait(length) => (Int(length), 0)
+      :go(to) | :melt_at(to) => ((to - degrees).abs(), (to - degrees).sign())
+    }
+
+    for _ in 0..count {
+      middle = F64(degrees) + F64(change) / 2.0
+      grows = is_molten and 1000.0 <= middle <= 1140.0
+      if grows {
+        mm += min(1.0 + (middle - 1000.0) * 0.04, 5.0 - (middle - 1100.0) * 0.05) / 60.0
+      }
+
+      minutes.push(Stretch {
+        begins: minutes.size,
+        ends: minutes.size + 1,
+        lines: (7 + index, 7 + index),
+        from: degrees,
+        to: degrees + change,
+        mm,
+        grows,
+      })
+
+      degrees += change
+    }
+  }
+
+  minutes
+}
+
+fn report_of(start: Nearby, moves: [Move]) -> Text {
+  steps = moves.map(move => match move {
+    :wait(minutes) => "hold {minutes} min\n"
+    :go(to) => "ramp {to} at 60/h\n"
+    :melt_at(to) => "melt {to} at 60/h\n"
+  })
+
+  write(Preview.new(plan.parse("{model_plan}start {start}\n{steps.join("")}hold 0 min"), 8, 1))
+}
+
+// The rows of the table with this heading, each as its words.
+fn rows_under(report: Str, heading: Str) -> List<List<Text>> {
+  lines = report.lines()
+  top = lines.find_where(line => line.starts_with(heading)) else return []
+  end = lines[top..].find_where(line => line.is_empty()) else lines.size - top
+  lines[top + 1..top + end].map(line => line.words().map(word => "{word}"))
+}
+
+test "each ring is reported with its radius, its lines and its cause" (
+  start: Nearby,
+  moves: List<Move>,
+) {
+  var expected = List<Stretch>()
+  for minute in minutes_of(start, moves).filter(minute => minute.grows) {
+    if expected.last() is some(ring)
+        and ring.ends == minute.begins
+        and (ring.lines.1 == minute.lines.1 or ring.from == ring.to == minute.to) {
+      expected[expected.size - 1].extend(minute)
+    } else {
+      expected.push(minute)
+    }
+  }
+
+  rows = rows_under(report_of(start, moves), "Ring ")
+  expect rows.size == expected.size
+  for index, ring in expected {
+    what = match (ring.to - ring.from).sign() {
+      0 => "held at {ring.to} °C for"
+      1 => "heated from {ring.from} to {ring.to} °C in"
+      else => "cooled from {ring.from} to {ring.to} °C in"
+    }
+
+    row = rows[index]
+    expect row[0] == "{index + 1}" and row[2] == "mm" and row[4] == ring.line_text()
+    expect row[1].to_float() is some(mm) and (mm - ring.mm).abs() < 0.0051
+    expect row[5..].join(" ").cut(',').0 == "{what} {duration((ring.ends - ring.begins) * 60_000)}"
+  }
+}
+
+test "each stretch outside the tiles is reported with its time, its lines and its extreme" (
+  start: Nearby,
+  moves: List<Move>,
+) {
+  // Each flag has its side, and the temperatures that it passed.
+  var expected = List<(Stretch, Bool, List<Int>)>()
+  for minute in minutes_of(start, moves) {
+    is_cool = min(minute.from, minute.to) < 1000
+    if not is_cool and max(minute.from, minute.to) <= 1140 { continue }
+    if expected.last() is some((flag, _, _)) and flag.ends == minute.begins {
+      expected[expected.size - 1].0.extend(minute)
+      expected[expected.size - 1].2.push(minute.to)
+    } else {
+      expected.push((minute, is_cool, [minute.from, minute.to]))
+    }
+  }
+
+  report = report_of(start, moves)
+  expect report.contains(
+    if expected.is_empty() {
+      "stays within your tiles' 1000 to 1140 °C.\n"
+    } else {
+      "Your tiles cover 1000 to 1140 °C. Growth outside that is unknown, and none is drawn.\n"
+    }
+  )
+
+  rows = rows_under(report, "Flag ")
+  expect rows.size == expected.size
+  for index, (flag, is_cool, passed) in expected {
+    time = "{clock(flag.begins * 60_000)}-{clock(flag.ends * 60_000)}"
+    how = if is_cool {
+      "cooler than any tile, down to {passed.sorted()[0]}"
+    } else {
+      "hotter than any tile, up to {passed.sorted()[passed.size - 1]}"
+    }
+
+    expect rows[index].join(" ") == "{index + 1} {time} {flag.line_text()} {how} °C"
+  }
+}
+
+test "the report gives the coverage and each ring's share, as counted from the owners" (luck: u8) {
+  preview = sample_preview(luck: luck)
+  report = write(preview)
+  reaches = preview.owners.filter_map(owner => owner?.reach)
+  expect report.starts_with(
+    "Coverage: {percent(reaches.size, 2840)} of the wall ({reaches.size.with_commas()} of 2,840 pixels)\n"
+  )
+
+  // The sample's rings end at 10, 11.5 and 13 mm.
+  shares = [(0, 10_000_000), (10_000_000, 11_500_000), (11_500_000, 13_000_000)].map(
+    ((inner, outer)) => percent(reaches.count(reach => inner <= reach < outer), 2840)
+  )
+  expect rows_under(report, "Ring ").map(row => row[3]) == shares
+
+  // Crystal 0 is the seed.
+  by_chance = Set.of(preview.owners.filter_map(owner => owner?.crystal)).size - 1
+  expect report.contains("Crystals: {by_chance} by chance, and 1 from your 1 seed\n")
 }
