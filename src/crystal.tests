@@ -16,6 +16,16 @@ test "a crystal has no crack where its fibers come full circle" (shape: Shape) {
   expect (crystal.lag(0.0) - crystal.lag(1.0)).abs() < 1e-6
 }
 
+test "a ripple has no jump from one bump to the next" (shape: Shape) {
+  crystal = Crystal { center: 0, born: 0, shape }
+  ripples = List.filled_by(361, index => crystal.ripple(degrees(index), 7))
+
+  // It rises by at most 1 in a bump, at up to 1.5 times the mean slope.
+  for index in 0..360 {
+    expect (ripples[index + 1] - ripples[index]).abs() <= 1.5 * 7.0 / 360.0
+  }
+}
+
 test "a fiber takes the time for its length, from the crystal's birth" (shape: Shape) {
   wall = small_wall(71, 10)
   crystal = Crystal { center: 2, born: 7_000_000, shape }

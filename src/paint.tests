@@ -43,11 +43,12 @@ test "a cooler ring is paler, in every glaze" {
     > ring_color(preview, palette, 5_000_000).g + 0.2
 }
 
-// Crystals grow 4 mm an hour at any temperature, so five rings end at 4, 6, 10, 12 and 16 mm. The
-// wall is 71 by 40 mm.
+// Crystals grow 4 mm an hour at any temperature, so five rings end at 4, 6, 10, 12 and 16 mm. Both
+// ramps pass a tile, which mustn't show. The wall is 71 by 40 mm.
 const five_rings = """
   mug 22.6 mm across 40 mm tall
   tile 800 grows 4 mm/h
+  tile 1050 grows 4 mm/h
   tile 1200 grows 4 mm/h
   start 1150
   hold 1 h
@@ -168,6 +169,32 @@ test "a crystal looks as it would alone, apart from a groove where it meets anot
   }
 
   expect groove > 50 and elsewhere > 8000
+}
+
+test "a crystal and its halo look the same wherever the seam is" {
+  // This glaze has no streaks, which would stay where they are.
+  gray = rgb(0.5, 0.5, 0.5)
+  palette = Palette { ..Glaze.cobalt.palette(), thin: gray, thick: gray }
+  whole = paint(seeded_at([35]), palette)
+
+  // The seam cuts through the center, or passes the fibers' tips.
+  mm = each(0, 15, 56)
+  cut = paint(seeded_at([mm]), palette)
+  for pixel in 0..whole.columns * whole.rows {
+    moved = pixel - pixel % columns + (pixel + (mm - 35) * 4).floor_mod(columns)
+    expect cut.color(moved) == whole.color(pixel)
+  }
+
+  // Bare glaze is darker just beyond the fibers, and keeps its color away from them.
+  expect whole.color(0) == [128, 128, 128]
+  expect seeded_at([35]).owners[80 * columns + 204] is none
+  expect whole.color(80 * columns + 204)[0] < 128
+}
+
+test "one tile gives a crystal the middle color" {
+  text = "mug 22.6 mm across 40 mm tall\ntile 1050 grows 2 mm/h\nstart 1050\nhold 3 h"
+  preview = Preview.new(plan.parse(text), 8, 1)
+  expect to_bytes(ring_color(preview, thermometer(), 0)) == [204, 0, 0]
 }
 
 test "each crystal has a pale eye at its own center" {
