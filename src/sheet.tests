@@ -1,5 +1,5 @@
 import ./plan
-import ./samples { sample_preview }
+import ./samples { sample_preview, two_holds }
 
 fn page_for(more_lines: Str) -> Text {
   preview = sample_preview(more_lines)
@@ -19,6 +19,105 @@ test "the chart's bands have the colors of the plan's glaze" {
     .split_text("<polygon")[1..]
     .map(band => copy band.split('#').get(1)?.first_bytes(6))
   expect fills == ["a85a1c", "dca444", "f5e6b8"]
+}
+
+// Each of the page's elements with this name, up to the next tag.
+fn elements(page: Str, name: Str) -> List<Text> {
+  page.replace("'", "\"").split('<').filter(tag => tag.starts_with("{name} ")).map(tag => "{tag}")
+}
+
+// The numbers in one of an element's attributes.
+fn numbers(element: Str, attribute: Str) -> List<F64> {
+  (_, some(rest)) = element.cut_text(" {attribute}=\"") else panic("it has that attribute")
+  rest.cut('"').0.split_in(ascii_set(" ,()")).filter_map(word => word.to_float())
+}
+
+fn number(element: Str, attribute: Str) -> F64 { numbers(element, attribute)[0] }
+
+fn label(page: Str, anchor: Str, words: Str) -> Text {
+  elements(page, "text").first_where(text => text.ends_with("text-anchor=\"{anchor}\">{words}"))
+    else panic("the page has that label")
+}
+
+fn is_near(a: F64, b: F64) -> Bool { (a - b).abs() < 0.6 }
+
+// A label's baseline is this far below the height that it marks.
+const baseline = 4.0
+
+test "the ruler measures the wall as a seed's line does, from the seam and up from the foot" {
+  page = page_for("")
+  image = elements(page, "image")[0]
+  mm = each(0, 5, 40)
+  x = number(label(page, "middle", "{mm}"), "x")
+  y = number(label(page, "end", "{mm}"), "y") - baseline
+  expect is_near(x, number(image, "width") * F64(mm) / 71.0)
+  expect is_near(y, number(image, "height") * (1.0 - F64(mm) / 40.0))
+}
+
+test "the chart has each ring under its own step, and draws in red just what no tile covers" {
+  page = page_for("tile 1050 grows 3 mm/h")
+
+  // The sample's curve in hours and degrees, with a corner at each tile.
+  corners = [
+    (0.0, 20),
+    (4.9, 1000),
+    (5.15, 1050),
+    (5.4, 1100),
+    (6.0, 1220),
+    (6.5, 1100),
+    (8.5, 1100),
+    (8.75, 1050),
+    (9.0, 1000),
+    (10.5, 1000),
+    (11.5, 900),
+  ]
+  strokes = elements(page, "line")
+  expect strokes.size == 10
+
+  // The curve's start, its end and its peak give the chart's scales.
+  (left, right) = (number(strokes[0], "x1"), number(strokes[9], "x2"))
+  (low, high) = (number(strokes[0], "y1"), number(strokes[3], "y2"))
+  xs = corners.map(((hours, _)) => left + (right - left) * hours / 11.5)
+  ys = corners.map(((_, degrees)) => low + (high - low) * F64(degrees - 20) / 1200.0)
+  for at, line in strokes {
+    expect is_near(number(line, "x1"), xs[at]) and is_near(number(line, "y1"), ys[at])
+    expect is_near(number(line, "x2"), xs[at + 1]) and is_near(number(line, "y2"), ys[at + 1])
+    expect line.contains("#c8321e") == [0, 3, 4, 9].has(at)
+  }
+
+  (hot, cool) = (ys[3], ys[1])
+  expect 0.0 < hot < cool < chart_height
+  expect is_near(number(label(page, "end", "1100"), "y") - baseline, hot)
+  expect is_near(number(label(page, "end", "1000"), "y") - baseline, cool)
+  expect is_near(number(label(page, "middle", "6:30"), "x"), xs[5])
+  expect is_near(number(label(page, "middle", "9:00"), "x"), xs[8])
+
+  white = elements(page, "rect").first_where(rect => rect.contains("\"#fff\""))
+    else panic("the tiles have a band")
+  expect is_near(number(white, "y"), hot) and is_near(number(white, "height"), cool - hot)
+
+  names = elements(page, "text").filter(text => text.contains("font-size=\"11\""))
+  for index, (from, to) in [(5, 6), (6, 8), (8, 9)] {
+    top = numbers(elements(page, "polygon")[index], "points")[2..6]
+    expect is_near(top[0], xs[from]) and is_near(top[1], ys[from])
+    expect is_near(top[2], xs[to]) and is_near(top[3], ys[to])
+    expect names[index].ends_with(">{index + 1}")
+    expect 0.0 < xs[from] < number(names[index], "x") < xs[to] < inner_width
+  }
+}
+
+test "the wall, the chart and all of the report fit on the page, one under another" {
+  text = two_holds.replace("40 mm tall", "{each(5, 400)} mm tall")
+  preview = Preview.new(plan.parse(text), 71, 1)
+  page = svg(preview, paint.paint(preview, preview.plan.glaze.palette()))
+  view = numbers(elements(page, "svg")[0], "viewBox")
+  image = elements(page, "image")[0]
+  tops = elements(page, "g").map(group => numbers(group, "transform")[1])
+  texts = elements(page, "text")
+  expect margin + number(image, "width") <= view[2]
+  expect tops[0] + number(image, "height") < tops[1]
+  expect tops[1] + chart_height < tops[2]
+  expect tops[2] + number(texts[texts.size - 1], "y") < view[3]
 }
 
 test "a firing that grows nothing still has a page" {
