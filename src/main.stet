@@ -44,6 +44,13 @@ fn draw(preview: Preview, format: Format) -> List<u8> {
 }
 
 fn run(options: Options) {
+  claim never uses files except [files.read, io.save_or_print]
+
+  // Nothing is saved until its path has been found not to be the plan's.
+  claim before io.save_or_print(path, _) {
+    path is some(out) and io.is_same_file(out, options.plan.path()) returned false
+  }
+
   target = target_of(options)
   given = plan.parse(io.read_text(options.plan.path()))
   preview = Preview.new(given, options.width, options.luck)

@@ -42,6 +42,13 @@ test "a mistake in the plan exits with 1, and names its line" with scenarios {
   })
 }
 
+test "a line that's missing from the plan exits with 1, and has no number" with scenarios {
+  with_plan("degrees C\nmug 9 mm across 9 mm tall\ntile 1000 grows 1 mm/h", () => {
+    stderr = "glaze: plan: the plan needs a line such as `start 20`\n"
+    expect run_command("plan") == CommandResult { exit_code: 1, stderr }
+  })
+}
+
 test "a missing file or a wrong option exits with 2" with scenarios {
   with_plan(two_holds, () => {
     expect run_command("x")

@@ -1,5 +1,6 @@
-import ./firing { nm_per_mm }
+import ./firing { Schedule, Step, nm_per_mm }
 import ./samples { Move, Nearby, fire, fire_moves, hours }
+import ./tiles { Tile, Tiles }
 
 // Each ring's step and its outer radius in mm.
 fn summary(firing: Firing) -> List<(Int, Int)> {
@@ -18,6 +19,14 @@ test "two holds in a row are one ring" {
 test "a dip below the tiles parts two holds at one temperature" {
   firing = fire(1000, [hours(1), :ramp(900, 60), :ramp(1000, 60), hours(2)])
   expect summary(firing) == [(1, 1), (4, 3)]
+}
+
+test "a ramp whose growth stops and starts again leaves two rings" {
+  rates = [(1000, 2000), (1010, 0), (1020, 0), (1030, 2000)]
+  tiles = Tiles.of(rates.map(((temperature, rate)) => Tile { temperature, rate }))
+    else panic("these are valid")
+  steps: List<Step> = [Step { line: 1, action: :ramp(1030, 10) }]
+  expect summary(Firing.new(tiles, Schedule { start: 1000, steps })) == [(1, 1), (1, 2)]
 }
 
 test "a crystal that starts as a ring ends is in the next ring" {

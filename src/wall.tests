@@ -9,6 +9,11 @@ test "the wall keeps the mug's shape" {
 expect Wall.of(Mug { across: 2_000_000, tall: 1000 }, 8)?.rows == 1
 expect Wall.of(Mug { across: 1000, tall: 2_000_000 }, 20_000) is none
 
+test "a wall may have 40 million pixels, and no more" {
+  expect Wall.of(Mug { across: 22_600, tall: 7100 }, 20_000)?.size() == 40_000_000
+  expect Wall.of(Mug { across: 22_600, tall: 7104 }, 20_000) is none
+}
+
 // These use 71 columns, since a mug 22.6 mm across is 71 mm around to the micrometer.
 test "spots are measured from the seam and the foot" {
   wall = small_wall(71, 10)
