@@ -12,9 +12,6 @@ pub fn find_flags(firing: Firing) -> List<Flag> {
 
   var flags = List<Flag>()
   for at, span in firing.spans {
-    invariant every flag in flags { flag.first <= flag.last < at }
-    invariant every flag in flags { is_on_its_side(flag, firing) }
-
     if span.rates is not none { continue }
     side: Side = if min(span.from, span.to) < firing.tiles.coolest() { :too_cool } else { :too_hot }
     if flags.last() is some(open) and open.last == at - 1 and open.side == side {

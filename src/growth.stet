@@ -64,6 +64,7 @@ pub fn Race.run(self) -> List<Arrival?> {
 
   spec var now = -1
   while not tips.is_empty() {
+    // When the queue runs out, this is why every owner has spread.
     invariant @none_forgotten(owners, tips.items())
     invariant @all_earned(owners, now) and is_queue(tips.items(), now)
 

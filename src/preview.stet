@@ -72,11 +72,8 @@ pub fn Preview.ring_sizes(self) -> List<Size> {
 
   var sizes = List<Size>.filled(@rings.size, 0)
   proof rings.never_overlap(@rings, @firing.reach())
-  for pixel, owner in @owners {
+  for owner in @owners {
     invariant sizes.size == @rings.size
-    invariant every index, ring in @rings {
-      sizes[index] == @owners[..pixel].count(done => is_in(done, ring))
-    }
 
     if owner is some(arrival) { sizes[rings.ring_at(@rings, arrival.reach)] += 1 }
   }

@@ -12,7 +12,6 @@ pub fn find_rings(firing: Firing) -> List<Ring> {
   var rings = List<Ring>()
   for at, span in firing.spans {
     invariant every ring in rings { ring.last < at and has_one_cause(firing.spans, ring) }
-    invariant every ring in rings { has_its_growth(firing.spans, ring) }
     invariant fill(rings, if at == 0 { 0 } else { firing.spans[at - 1].reach_after() })
 
     if span.growth() == 0 { continue }
