@@ -80,7 +80,17 @@ pub proof fn growth_only_advances(span: Span, earlier_ms: Size, later_ms: Size) 
   }
 }
 
-pub fn Span.growth(self) -> Size { @growth_after(@length_ms) }
+pub fn Span.growth(self) -> Size {
+  claim result
+    == if @rates is some((first, last)) and @is_molten {
+      (first + last) * 1000 * @length_ms / (2 * 3_600_000)
+    } else {
+      0
+    }
+
+  @growth_after(@length_ms)
+}
+
 pub fn Span.reach_after(self) -> Size { @reach_before + @growth() }
 
 // A span has rates just when the tiles cover all of it, and they're the tiles' own.

@@ -20,6 +20,11 @@ pub fn Seeding.crystals(self, firing: Firing, wall: Wall, luck: Int) -> List<Cry
   var shapes = random.stream(luck, 0)
   seeded = @seeds.map(spot => new_crystal(wall.pixel_at(spot), 0, edit shapes))
 
+  // This is the seeds' half of the claim, and `by_chance` has the other.
+  prove every index, spot in @seeds {
+    wall.is_under(seeded[index].center, spot) and seeded[index].born == 0
+  }
+
   seeded + by_chance(firing, wall, @chance, luck)
 }
 
