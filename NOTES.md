@@ -8,6 +8,9 @@
   grows or dissolves then. The report calls that growth unknown, and not zero.
 - **How often does a crystal start by chance?** The spec has the potter measure only growth, so this
   is one number in her plan, `chance`, which is the same at every temperature that grows crystals.
+- **Should a detour be held to the measured rate too?** Rule 5 is taken to limit the straight distance
+  from a crystal's center. On its way around a neighbor, a crystal can cross a pixel in two thirds of
+  the measured time, though it never gets ahead of where a straight fiber would be.
 
 ## Rules that must always hold
 1. Every crystal pixel belongs to the one crystal that reached it first.
@@ -27,6 +30,9 @@
   and then to the crystal that chance started first.
 - Seeds start when growth does, after the last `melt`. Whatever grew before that `melt` is gone.
 - Growth ends with the last step. No cooling is assumed after it.
+- A crystal that starts is at least one pixel, however little it grows.
+- A stretch that grows less than a nanometer counts as no growth, and ends the ring. So a ramp past
+  two tiles whose rate is 0 leaves a ring on each side of them.
 - Two holds in a row are one ring. A ring that's too thin, or has no room left, is still reported.
 - If the kiln goes above the tiles after crystals have grown, they're kept, and the report warns.
 - The same plan, width and luck give the same picture. With the same mug, `chance` and luck, chance

@@ -30,29 +30,54 @@ The exit code is 0 even with flags, 1 for a mistake in the plan, and 2 for a bad
     hold 45 min
 
 It needs a mug, a tile, a start and a step. Between tiles, the rate follows a straight line. Each
-hold or ramp that grows anything is one ring, and cooler rings are paler. In the report, "Out to" is
-the ring's outer radius on a seeded crystal that meets nothing, and "Line" is its line in the plan.
+hold or ramp that grows anything leaves a ring, and cooler rings are paler. In the report, "Out to"
+is the ring's outer radius on a seeded crystal that meets nothing, and "Line" is its line in the
+plan.
 
 ## How far to trust it
 
-Proved:
+Proved, for every plan once it has been read, and every width and luck that isn't refused:
+- **The firing is your schedule.** It has each step in order, at that step's temperatures and for
+  its time, and nothing grows until the last `melt` has ended.
+- **No invented rates.** There's a rate just from the coolest tile to the hottest. It's the tile's
+  own at a tile, and otherwise on the line between its two neighbors, to a micrometer an hour. A
+  stretch of the firing is flagged just when it leaves that range, as too cool or too hot, and then
+  it adds no growth. Any other stretch after the melt grows by its time times its mean rate.
 - **First come.** No crystal could have reached a pixel sooner than its owner, or reached a bare one
-  in time, by starting there or by growing from a pixel beside it. Each owner got there before the
-  firing ended, from its own center and through its own pixels. How long a fiber takes is only
-  tested, apart from the limit below.
+  before the firing ended, by starting there or by growing from a pixel beside it. A dead heat goes
+  to the crystal that's listed first. Each owner got there before the firing ended, from its own
+  center and through its own pixels. That a fiber is at most 30% late is only tested.
+- **No outrunning the tiles.** Each pixel of a crystal is nearer to its center than the firing grew
+  after that crystal's birth. Turning rows and columns into that distance is only tested.
+- **Starts.** Each seed is on the pixel under its spot, and starts when growth does. Any other
+  crystal starts in a stretch that grows. That it gets just the growth after its own moment in that
+  stretch is only tested.
 - **The seam.** Only the rim and the foot are edges. Each row's last pixel touches its first, and
   the way from one column to another is the shorter way around.
-- **No invented rates.** There's a rate just from the coolest tile to the hottest. It's the tile's
-  own at a tile, and otherwise lies between its two neighbors'. A stretch of the firing is flagged
-  just when it leaves that range, and then it adds no growth.
-- **No outrunning the tiles.** No stretch grows faster than the faster of the rates at its two ends,
-  and no fiber reaches a pixel before the growth since its birth equals the distance.
 - **Rings.** Every stretch that grows is in a ring, and each ring is one step or one temperature.
+  The rings fill a crystal with no gap or overlap. Each one's share counts just the pixels that grew
+  in it, and the shares add up to the coverage.
+- **Your plan is safe.** The picture is only saved once the system has said that its path isn't the
+  plan's.
 
-Only tested: reading the plan; cutting the schedule into stretches, and their exact growth, against
-a minute-by-minute model; distances and the fibers' shapes; that moving the seam changes nothing;
-chance; the rings' radii; the report's words and figures; and the pictures, including that they show
-just the pixels that are counted. slow/largest.sh tries the largest picture, in about two minutes.
+The proofs end at the owners, the rings, the flags and the counts. They don't show that the program
+never panics or always finishes, and those about fibers suppose that working out a fiber's time
+doesn't panic.
+
+Checked at run time: the limits on pixels and chance crystals, and that each seed is on the mug.
+
+Only tested:
+- Reading the plan and the options.
+- The fibers' shapes and times, against a slow model that shares only the petals with the code; and
+  that moving the seam changes nothing.
+- How often, where and when chance starts a crystal, and the count of those that got started.
+- The report's words and figures. Its rings and flags are compared with a kiln that's followed a
+  minute at a time.
+- The pictures: that they show just the pixels that are counted, each in its own crystal and in the
+  color of the temperature at which it grew, with lines between rings and grooves between crystals,
+  in the plan's glaze; and the page's ruler and chart. Finer points of their looks, such as the
+  glaze's streaks and the page's margins, aren't tested.
+- The largest picture, by slow/largest.sh, in about two minutes.
 
 The petals, the colors and `chance` aren't measured from anything. It's a preview of what might
 bloom, and hasn't been compared with a real firing.
