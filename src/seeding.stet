@@ -17,12 +17,14 @@ pub data Seeding { seeds: List<Spot>, chance: Chance }
 pub fn Seeding.crystals(self, firing: Firing, wall: Wall, luck: Int) -> List<Crystal> {
   claim if succeeds { @accounts_for(result, firing, wall) }
 
-  var shapes = random.stream(luck, 0)
-  seeded = @seeds.map(spot => new_crystal(wall.pixel_at(spot), 0, edit shapes))
+  var seeded = List<Crystal>(), shapes = random.stream(luck, 0)
+  for at, spot in @seeds {
+    // Without this, the prover needs a long search.
+    invariant seeded.size == at and every done in 0..at {
+      wall.is_under(seeded[done].center, @seeds[done]) and seeded[done].born == 0
+    }
 
-  // This is the seeds' half of the claim, and `by_chance` has the other.
-  prove every index, spot in @seeds {
-    wall.is_under(seeded[index].center, spot) and seeded[index].born == 0
+    seeded.push(new_crystal(wall.pixel_at(spot), 0, edit shapes))
   }
 
   seeded + by_chance(firing, wall, @chance, luck)
