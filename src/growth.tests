@@ -1,6 +1,7 @@
 import math { tau }
 import ./crystal { Shape, max_lag }
 import ./samples { small_wall }
+import ./wall { Columns }
 
 const mm = 1_000_000
 const columns = 24
@@ -117,6 +118,20 @@ test "a lone crystal on the seam fills its fibers' circle, and no more" (shape: 
     if radius >= 20.0 { expect owner is none }
     if radius < 20.0 / (1.0 + max_lag) { expect owner is not none }
   }
+}
+
+// How many pixels a lone crystal covers on a wall that's one pixel tall.
+fn covered_in_a_row(wall_columns: Columns, shape: Shape, limit: Size) -> Size {
+  crystals: List<Crystal> = [Crystal { center: 35, born: 0, shape }]
+  Race { wall: small_wall(wall_columns, 1), crystals, limit }.run()
+    .count(owner => owner is not none)
+}
+
+test "a fiber carries on past the far side of the mug, until it meets one that came the other way" {
+  // On the narrow wall, the far side is the seam. On the wide one, nothing gets that far.
+  shape = each(0..8)
+  limit = each(36..=44) * mm
+  expect covered_in_a_row(71, shape, limit) == min(covered_in_a_row(213, shape, limit), 71)
 }
 
 test "a crystal can't start where another has already grown" {
