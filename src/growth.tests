@@ -13,13 +13,14 @@ const least_step = 666_639
 
 type Column = Int where 0 <= it < columns
 type Row = Int where 0 <= it < rows
-type Early = Int where 0 <= it <= 12  // A reach in mm.
+type Early = Int where 0 <= it <= 12       // A reach in mm.
+type Limit = Int where 0 <= it <= columns  // Enough for a fiber to go most of the way around.
 
 // Few shapes and whole millimeters, so that dead heats are common.
 data Start { column: Column, row: Row, born: Early, shape: Early }
 type Starts = List<Start> where it.size <= 8
 
-fn race_of(starts: [Start], limit: Early, turn: Column = 0) -> Race {
+fn race_of(starts: [Start], limit: Limit, turn: Column = 0) -> Race {
   crystals = starts.map(start => Crystal {
     center: start.row * columns + (start.column + turn) % columns,
     born: start.born * mm,
@@ -40,40 +41,44 @@ fn touching(pixel: Int) -> List<Int> {
   ].filter(next => 0 <= next < columns * rows)
 }
 
-// When a fiber gets to a pixel. Only its lag comes from the code, since the petals are made up.
-fn fiber_time(crystal: Crystal, pixel: Int) -> Int {
-  apart = pixel % columns - crystal.center % columns
-  right = [apart + columns, apart, apart - columns].min_by(way => way.abs()) else panic("it has 3")
-  down = pixel / columns - crystal.center / columns
+// When a fiber gets this far from its center. Only its lag comes from the code, since the petals
+// are made up.
+fn fiber_time(crystal: Crystal, right: Int, down: Int) -> Int {
   length = (F64(right * right + down * down).sqrt() * F64(pixel_nm)).ceil()
   delay = length * crystal.lag(0.5 + F64(down).atan2(F64(right)) / tau)
   crystal.born + ((length + delay.floor()).to_int() else panic("this is finite"))
 }
 
 // Looks at every way that any crystal could take a bare pixel, takes the earliest, and starts over.
+// The crystals grow on a flat strip with no ends and no seam, which is wound around the mug.
 fn model(race: Race) -> List<Arrival?> {
   var owners = List<Arrival?>.filled(columns * rows, none)
-  var moves =
-    List.filled_by(race.crystals.size, i => (race.crystals[i].born, i, race.crystals[i].center))
-  while moves.min() is some((reach, crystal, pixel)) and reach < race.limit {
-    owners[pixel] = Arrival { crystal, reach }
-    for next in touching(pixel) {
-      fiber = fiber_time(race.crystals[crystal], next)
-      moves.push((max(fiber, reach + least_step), crystal, next))
+  var moves = List<(Int, Int, Int, Int)>()
+  for index, crystal in race.crystals {
+    moves.push((crystal.born, index, crystal.center % columns, crystal.center / columns))
+  }
+
+  while moves.min() is some((reach, index, x, y)) and reach < race.limit {
+    owners[y * columns + x.floor_mod(columns)] = Arrival { crystal: index, reach }
+    crystal = race.crystals[index]
+    for (to_x, to_y) in [(x - 1, y), (x + 1, y), (x, y - 1), (x, y + 1)] {
+      if not (0 <= to_y < rows) { continue }
+      fiber = fiber_time(crystal, to_x - crystal.center % columns, to_y - crystal.center / columns)
+      moves.push((max(fiber, reach + least_step), index, to_x, to_y))
     }
 
-    moves.retain(((_, _, target)) => owners[target] is none)
+    moves.retain(((_, _, to_x, to_y)) => owners[to_y * columns + to_x.floor_mod(columns)] is none)
   }
 
   owners
 }
 
-test "each pixel goes to the first to reach it, as in a slow model" (starts: Starts, limit: Early) {
+test "each pixel goes to the first to reach it, as in a slow model" (starts: Starts, limit: Limit) {
   race = race_of(starts, limit)
   expect race.run() == model(race)
 }
 
-test "it makes no difference where the seam is" (starts: Starts, limit: Early, turn: Column) {
+test "it makes no difference where the seam is" (starts: Starts, limit: Limit, turn: Column) {
   owners = race_of(starts, limit).run()
   turned = race_of(starts, limit, turn).run()
   for pixel, owner in owners {
@@ -81,7 +86,7 @@ test "it makes no difference where the seam is" (starts: Starts, limit: Early, t
   }
 }
 
-test "each crystal is in one piece, around its center" (starts: Starts, limit: Early) {
+test "each crystal is in one piece, around its center" (starts: Starts, limit: Limit) {
   race = race_of(starts, limit)
   owners = race.run()
   for index, crystal in race.crystals {
@@ -96,7 +101,7 @@ test "each crystal is in one piece, around its center" (starts: Starts, limit: E
   }
 }
 
-test "no crystal jumps ahead, even around a neighbor" (starts: Starts, limit: Early) {
+test "no crystal jumps ahead, even around a neighbor" (starts: Starts, limit: Limit) {
   race = race_of(starts, limit)
   owners = race.run()
   for pixel, owner in owners {
