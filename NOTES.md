@@ -25,6 +25,7 @@
 ## Other rules
 - The mug is a cylinder with no handle. Crystals stop at the rim and the foot.
 - A fiber takes up to 30% longer than the measured rate says, and never less. That makes the petals.
+- A crystal that goes all around the mug stops where it meets itself, with no groove there.
 - A crystal may grow around a neighbor that has stalled, though never through it.
 - A crystal can't start on a pixel that's taken. A dead heat goes to the seed that's listed first,
   and then to the crystal that chance started first.

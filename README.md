@@ -52,8 +52,8 @@ Proved, for every plan once it has been read, and every width and luck that isn'
 - **Starts.** Each seed is on the pixel under its spot, and starts when growth does. Any other
   crystal starts in a stretch that grows. That it gets just the growth after its own moment in that
   stretch is only tested.
-- **The seam.** Only the rim and the foot are edges. Each row's last pixel touches its first, and
-  the way from one column to another is the shorter way around.
+- **The seam.** Only the rim and the foot are edges. Each row's last pixel touches its first. A
+  fiber is measured along the way that it came, even when that's more than halfway around.
 - **Rings.** Every stretch that grows is in a ring, and each ring is one step or one temperature.
   The rings fill a crystal with no gap or overlap. Each one's share counts just the pixels that grew
   in it, and the shares add up to the coverage.

@@ -1,7 +1,7 @@
 // One crystal, as it would grow with nothing in its way: a fan of fibers that gather into petals.
 import math { pi }
 import shading
-import ./wall { Pixel, Wall }
+import ./wall { Offset, Pixel, Wall }
 
 // Chooses a crystal's petals and fibers.
 pub type Shape = Int where 0 <= it < 1 << 30
@@ -9,12 +9,11 @@ pub type Shape = Int where 0 <= it < 1 << 30
 // `born` is the firing's reach at the moment that the crystal starts.
 pub data Crystal { center: Pixel, born: Size, shape: Shape }
 
-// The firing's reach at the moment that the fiber pointing at `pixel` would get there.
-pub fn Crystal.reach_needed(self, wall: Wall, pixel: Pixel) -> Size {
+// The firing's reach at the moment that a fiber would get this far from the center.
+pub fn Crystal.reach_needed(self, wall: Wall, offset: Offset) -> Size {
   // No fiber outruns the measured rate.
-  claim result >= @born + wall.distance(wall.offset(@center, pixel))
+  claim result >= @born + wall.distance(offset)
 
-  offset = wall.offset(@center, pixel)
   distance = wall.distance(offset)
   delay = (F64(distance) * @lag(offset.turn())).to_int(0) else panic("a lag is never negative")
   @born + distance + delay

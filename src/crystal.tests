@@ -29,8 +29,10 @@ test "a ripple has no jump from one bump to the next" (shape: Shape) {
 test "a fiber takes the time for its length, from the crystal's birth" (shape: Shape) {
   wall = small_wall(71, 10)
   crystal = Crystal { center: 2, born: 7_000_000, shape }
-  expect crystal.reach_needed(wall, 2) == 7_000_000
-  expect 17_000_000 <= crystal.reach_needed(wall, each(12, 63)) <= 19_950_000
+  expect crystal.reach_needed(wall, Offset { right: 0, down: 0 }) == 7_000_000
+  expect 17_000_000
+    <= crystal.reach_needed(wall, Offset { right: each(10, -10), down: 0 })
+    <= 19_950_000
 }
 
 test "every bit of the shape changes the crystal" {

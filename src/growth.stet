@@ -1,15 +1,17 @@
 // Grows all the crystals at once, a pixel at a time and in order of arrival, until they meet.
 import ./crystal { Crystal }
-import ./wall { Pixel, Side, Wall }
+import ./wall { Offset, Pixel, Side, Wall }
 
 part proofs/growth
 
 // A crystal's coming to a pixel: which crystal, and the firing's reach at that moment.
-pub data Arrival { crystal: Size, reach: Size }
+// `laps` counts its crossings of the seam on the way there, with those to the left as negative.
+pub data Arrival { crystal: Size, reach: Size, laps: Int }
 
-// In a dead heat, the crystal that's listed first wins.
+// In a dead heat, the crystal that's listed first wins. If it meets itself, its leftward fiber
+// does.
 fn Arrival.beats(self, other: Arrival) -> Bool {
-  @reach < other.reach or (@reach == other.reach and @crystal < other.crystal)
+  (@reach, @crystal, @laps) < (other.reach, other.crystal, other.laps)
 }
 
 // `limit` is the reach at which the firing ends.
@@ -23,18 +25,32 @@ fn Race.stride(self) -> Size {
   @wall.pixel_nm() * 2 / 3 + 1
 }
 
-// When a crystal that has made this arrival would get to `next`, a pixel beside it.
-fn Race.onward(self, arrival: Arrival, next: Pixel) -> Arrival {
+// The way that a crystal came from its center to this pixel, which needn't be the shorter way.
+pub fn Race.way_to(self, pixel: Pixel, arrival: Arrival) -> Offset {
+  @wall.offset(@crystals[arrival.crystal].center, pixel, arrival.laps)
+}
+
+// When a crystal that has made this arrival would get to `next`, the pixel to that side of it.
+fn Race.onward(self, arrival: Arrival, side: Side, next: Pixel) -> Arrival {
   claim result.crystal == arrival.crystal and result.reach > arrival.reach
-  claim result.reach >= @crystals[arrival.crystal].reach_needed(@wall, next)
+  claim result.reach >= @crystals[arrival.crystal].reach_needed(@wall, @way_to(next, result))
+
+  // A fiber is measured along the way that it came, at the seam and all around the mug.
+  claim every from in 0..@wall.size() {
+    if @wall.beside(from, side) == next {
+      @way_to(next, result).is_a_step_past(@way_to(from, arrival), side)
+    }
+  }
 
   // Even a detour takes time, and nothing else holds a fiber back.
   claim 100 * (result.reach - arrival.reach) >= 66 * @wall.pixel_nm()
-  claim result.reach == @crystals[arrival.crystal].reach_needed(@wall, next)
+  claim result.reach == @crystals[arrival.crystal].reach_needed(@wall, @way_to(next, result))
     or 100 * (result.reach - arrival.reach) <= 70 * @wall.pixel_nm()
 
-  needed = @crystals[arrival.crystal].reach_needed(@wall, next)
-  Arrival { crystal: arrival.crystal, reach: max(needed, arrival.reach + @stride()) }
+  crystal = @crystals[arrival.crystal]
+  laps = arrival.laps + @wall.laps_in_step(side, next)
+  needed = crystal.reach_needed(@wall, @wall.offset(crystal.center, next, laps))
+  Arrival { crystal: arrival.crystal, reach: max(needed, arrival.reach + @stride()), laps }
 }
 
 // A pixel whose crystal has yet to grow on from it.
@@ -57,7 +73,7 @@ pub fn Race.run(self) -> List<Arrival?> {
       edit owners,
       edit tips,
       crystal.center,
-      Arrival { crystal: index, reach: crystal.born },
+      Arrival { crystal: index, reach: crystal.born, laps: 0 },
       proof_only(-1),
     )
   }
@@ -110,7 +126,7 @@ fn Race.spread_to(self, edit owners: List<Arrival?>, edit tips: Heap<Tip>, tip: 
 
   // This only saves working out a fiber that's bound to be too late.
   if owners[next] is some(owner) and owner.reach <= tip.arrival.reach { return }
-  arrival = @onward(tip.arrival, next)
+  arrival = @onward(tip.arrival, side, next)
   @offer(edit owners, edit tips, next, arrival, proof_only(tip.arrival.reach))
 }
 
@@ -151,14 +167,15 @@ pub spec fn Race.ends_with(self, owners: [Arrival?]) -> Bool {
   owners.size == @wall.size() and is_first_come and @all_earned(owners, Int.max_value())
 }
 
-// No crystal has a pixel that's as far from its center as the growth since its birth.
+// No crystal has a pixel that's as far from its center, the way that it came, as the growth since
+// its birth.
 pub proof fn none_outgrows(race: Race, owners: [Arrival?], pixel: Pixel) {
   require race.ends_with(owners), pixel < owners.size
   claim if owners[pixel] is some(arrival) {
     race.crystals.get(arrival.crystal) is some(crystal)
       and crystal.born < race.limit
       and (pixel == crystal.center
-        or race.wall.distance(race.wall.offset(crystal.center, pixel)) < race.limit - crystal.born)
+        or race.wall.distance(race.way_to(pixel, arrival)) < race.limit - crystal.born)
   }
 }
 
@@ -177,6 +194,7 @@ spec fn Race.has_started(self, owners: [Arrival?], index: Int) -> Bool {
   0 <= index < @crystals.size and @is_answered(owners, @crystals[index].center, Arrival {
     crystal: index,
     reach: @crystals[index].born,
+    laps: 0,
   })
 }
 
@@ -193,7 +211,7 @@ spec fn Race.has_spread_to(
   side: Side,
 ) -> Bool {
   if pixel < @wall.size() and @wall.beside(pixel, side) is some(next) {
-    if @onward(arrival, next) returns later { @is_answered(owners, next, later) }
+    if @onward(arrival, side, next) returns later { @is_answered(owners, next, later) }
   }
 }
 
@@ -210,7 +228,8 @@ spec fn Race.is_earned(self, owners: [Arrival?], pixel: Pixel, arrival: Arrival,
   opaque
   (arrival.crystal < @crystals.size
       and @crystals[arrival.crystal].center == pixel
-      and @crystals[arrival.crystal].born == arrival.reach)
+      and @crystals[arrival.crystal].born == arrival.reach
+      and arrival.laps == 0)
     or any from, owner in owners {
       owner is some(earlier)
         and earlier.reach <= now
@@ -228,6 +247,6 @@ spec fn Race.leads_to(
 ) -> Bool {
   from < @wall.size()
     and @wall.beside(from, side) == pixel
-    and @onward(earlier, pixel) returns _
-    and @onward(earlier, pixel) == arrival
+    and @onward(earlier, side, pixel) returns _
+    and @onward(earlier, side, pixel) == arrival
 }

@@ -59,7 +59,12 @@ fn model(race: Race) -> List<Arrival?> {
   }
 
   while moves.min() is some((reach, index, x, y)) and reach < race.limit {
-    owners[y * columns + x.floor_mod(columns)] = Arrival { crystal: index, reach }
+    owners[y * columns + x.floor_mod(columns)] = Arrival {
+      crystal: index,
+      reach,
+      laps: x.floor_div(columns),
+    }
+
     crystal = race.crystals[index]
     for (to_x, to_y) in [(x - 1, y), (x + 1, y), (x, y - 1), (x, y + 1)] {
       if not (0 <= to_y < rows) { continue }
@@ -78,9 +83,20 @@ test "each pixel goes to the first to reach it, as in a slow model" (starts: Sta
   expect race.run() == model(race)
 }
 
+// Who got to each pixel, when, and which way.
+fn ways_of(race: Race) -> List<(Int, Int, Offset)?> {
+  owners = race.run()
+  List.filled_by(
+    owners.size,
+    pixel => owners[pixel].map(
+      arrival => (arrival.crystal, arrival.reach, race.way_to(pixel, arrival))
+    ),
+  )
+}
+
 test "it makes no difference where the seam is" (starts: Starts, limit: Limit, turn: Column) {
-  owners = race_of(starts, limit).run()
-  turned = race_of(starts, limit, turn).run()
+  owners = ways_of(race_of(starts, limit))
+  turned = ways_of(race_of(starts, limit, turn))
   for pixel, owner in owners {
     expect turned[pixel - pixel % columns + (pixel + turn) % columns] == owner
   }

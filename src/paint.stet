@@ -99,7 +99,7 @@ fn streaks(x_mm: F32, y_mm: F32) -> F32 {
 fn crystal_color(preview: Preview, palette: Palette, pixel: Pixel, arrival: Arrival) -> Rgb {
   wall = preview.race.wall
   crystal = preview.race.crystals[arrival.crystal]
-  offset = wall.offset(crystal.center, pixel)
+  offset = preview.race.way_to(pixel, arrival)
   eye = 1.0 - smoothstep(0.0, 1.3, F32(wall.distance(offset)) / F32(nm_per_mm))
   color = ring_color(preview, palette, arrival.reach).mix(palette.cool, eye * eye)
 

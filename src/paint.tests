@@ -221,7 +221,7 @@ test "a crystal is shaded by its own petals, darker in the notches between them"
 
     // Only the plain middle of one ring is compared.
     if arrival.crystal != index or not (7_000_000 < arrival.reach < 9_000_000) { continue }
-    notch = crystal.notch(preview.race.wall.offset(crystal.center, pixel).turn())
+    notch = crystal.notch(preview.race.way_to(pixel, arrival).turn())
     if notch > 0.4 { notches.push(picture.brightness(pixel)) }
     if notch < 0.1 { petals.push(picture.brightness(pixel)) }
   }

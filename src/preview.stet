@@ -54,7 +54,7 @@ pub proof fn no_crystal_is_too_large(preview: Preview, pixel: Pixel) {
     wall = preview.race.wall
     preview.race.crystals.get(arrival.crystal) is some(crystal)
       and (pixel == crystal.center
-        or crystal.born + wall.distance(wall.offset(crystal.center, pixel))
+        or crystal.born + wall.distance(preview.race.way_to(pixel, arrival))
           < preview.firing.spans.sum(span => span.growth()))
   }
 

@@ -118,27 +118,43 @@ pub fn Wall.beside(self, pixel: Pixel, side: Side) -> Pixel? {
   }
 }
 
-// How many columns `to` is to the right of `from`, by the shorter way around the mug.
-fn Wall.columns_between(self, from: Size, to: Size) -> Int {
-  require from < @columns, to < @columns
-  claim (from + result).floor_mod(@columns) == to
-  claim -@columns < 2 * result <= @columns
+// 1 if a step to this side crosses the seam to the right on its way `to` a pixel, and -1 if it
+// crosses to the left.
+pub fn Wall.laps_in_step(self, side: Side, to: Pixel) -> Int {
+  // Counting the lap makes a step across the seam one pixel long, like any other.
+  claim every from in 0..@size() {
+    if @beside(from, side) == to {
+      @offset(from, to, result).is_a_step_past(Offset { right: 0, down: 0 }, side)
+    }
+  }
 
-  rightward = if to >= from { to - from } else { to - from + @columns }
-  if 2 * rightward > @columns { rightward - @columns } else { rightward }
+  match side {
+    :right if @column_of(to) == 0 => 1
+    :left if @column_of(to) == @columns - 1 => -1
+    else => 0
+  }
 }
 
-// The shortest way from one pixel to another, in pixels.
+// A way from one pixel to another, in pixels. It may go more than halfway around the mug.
 pub data Offset { right: Int, down: Int }
 
-pub fn Wall.offset(self, from: Pixel, to: Pixel) -> Offset {
+// The way that crosses the seam `laps` more times to the right than to the left.
+pub fn Wall.offset(self, from: Pixel, to: Pixel, laps: Int) -> Offset {
   claim (@column_of(from) + result.right).floor_mod(@columns) == @column_of(to)
-  claim -@columns < 2 * result.right <= @columns
   claim @row_of(from) + result.down == @row_of(to)
 
   Offset {
-    right: @columns_between(@column_of(from), @column_of(to)),
+    right: @column_of(to) + laps * @columns - @column_of(from),
     down: @row_of(to) - @row_of(from),
+  }
+}
+
+pub spec fn Offset.is_a_step_past(self, before: Offset, side: Side) -> Bool {
+  match side {
+    :left => @right == before.right - 1 and @down == before.down
+    :right => @right == before.right + 1 and @down == before.down
+    :above => @right == before.right and @down == before.down - 1
+    :below => @right == before.right and @down == before.down + 1
   }
 }
 

@@ -29,8 +29,9 @@ test "the seam joins the sides, and nothing joins the rim to the foot" {
   expect Side.all.map(side => wall.beside(709, side)) == [708, 639, 638, none]
 }
 
-test "distances are measured across the seam when that's shorter" {
+test "distances are measured across the seam when the way crosses it" {
   wall = small_wall(71, 10)
-  expect wall.offset(1, 4 * 71 + 69) == Offset { right: -3, down: 4 }
-  expect wall.distance(wall.offset(1, 4 * 71 + 69)) == 5_000_000
+  expect wall.offset(1, 4 * 71 + 69, -1) == Offset { right: -3, down: 4 }
+  expect wall.distance(wall.offset(1, 4 * 71 + 69, -1)) == 5_000_000
+  expect wall.offset(1, 4 * 71 + 69, 0) == Offset { right: 68, down: 4 }
 }
