@@ -109,6 +109,21 @@ test "a pixel shows the temperature at which it grew, or the fine line that begi
   expect lines_seen.size == 4 and late_pixels > 1000
 }
 
+test "a ramp's colors follow its growth, which is faster at one end" {
+  // The rate falls from 8 mm/h to 0 in 4 hours, so the first 12 of the 16 mm grow in the first two.
+  text = """
+    mug 22.6 mm across 40 mm tall
+    tile 800 grows 0 mm/h
+    tile 1000 grows 0 mm/h
+    tile 1200 grows 8 mm/h
+    start 1200
+    ramp 1000 at 50/h
+    """
+  color = ring_color(Preview.new(plan.parse(text), 8, 1), thermometer(), 12_000_000)
+  degrees = 1000.0 + 200.0 * color.b / (color.r + color.b)
+  expect degrees.round() == 1100.0
+}
+
 test "a ring shows even between two holds at one temperature" {
   text = five_rings.replace("ramp 1100 at 200/h", "ramp 799 at 100000/h\nramp 1000 at 100000/h")
   preview = Preview.new(plan.parse(text + "chance 0\nseed 35 mm around 20 mm up"), columns, 1)
