@@ -109,6 +109,12 @@ test "a pixel shows the temperature at which it grew, or the fine line that begi
   expect lines_seen.size == 4 and late_pixels > 1000
 }
 
+// Reads the thermometer's color for what grew when growth had got this far.
+fn degrees_shown(preview: Preview, mm: F64) -> F64 {
+  color = ring_color(preview, thermometer(), (mm * 1e6).to_int() else panic("this is finite"))
+  1000.0 + 200.0 * F64(color.b / (color.r + color.b))
+}
+
 test "a ramp's colors follow its growth, which is faster at one end" {
   // The rate falls from 8 mm/h to 0 in 4 hours, so the first 12 of the 16 mm grow in the first two.
   text = """
@@ -119,9 +125,48 @@ test "a ramp's colors follow its growth, which is faster at one end" {
     start 1200
     ramp 1000 at 50/h
     """
-  color = ring_color(Preview.new(plan.parse(text), 8, 1), thermometer(), 12_000_000)
-  degrees = 1000.0 + 200.0 * color.b / (color.r + color.b)
-  expect degrees.round() == 1100.0
+  expect degrees_shown(Preview.new(plan.parse(text), 8, 1), 12.0).round() == 1100.0
+}
+
+type Degrees = Int where 1000 <= it <= 1200
+type MmPerHour = Int where 0 <= it <= 8
+type Targets = List<Degrees> where it.size <= 4
+
+test "for any tiles and ramps, what grew each minute has that minute's color" (
+  rates: [MmPerHour; 5],
+  start: Degrees,
+  targets: Targets,
+) {
+  // The tiles are 50 degrees apart. The mug is tiny, so a ring's line is under 0.04 mm wide.
+  var text =
+    "mug 1 mm across 1 mm tall\nchance 0\ntile 800 grows 0 mm/h\nstart {start}\nhold 0 min\n"
+  for at, rate in rates { text.add("tile {1000 + 50 * at} grows {rate} mm/h\n") }
+  for to in targets { text.add("ramp {to} at 60/h\n") }
+  preview = Preview.new(plan.parse(text), 200, 1)
+
+  var degrees: Int = start, mm = 0.0
+  for to in targets {
+    var ring_began = mm
+    while degrees != to {
+      change = (to - degrees).sign()
+      middle = F64(degrees) + F64(change) / 2.0
+      halfway = mm + rate_between(rates, F64(degrees) + F64(change) / 4.0) / 120.0
+      rate = rate_between(rates, middle)
+      if rate == 0.0 { ring_began = mm }
+      if halfway - ring_began > 0.04 {
+        expect (degrees_shown(preview, halfway) - middle).abs() < 0.25
+      }
+
+      mm += rate / 60.0
+      degrees += change
+    }
+  }
+}
+
+fn rate_between(rates: [MmPerHour], degrees: F64) -> F64 {
+  place = (degrees - 1000.0) / 50.0
+  cooler = place.floor().to_int() else panic("this is finite")
+  F64(rates[cooler]) + F64(rates[cooler + 1] - rates[cooler]) * (place - F64(cooler))
 }
 
 test "a ring shows even between two holds at one temperature" {
