@@ -217,6 +217,32 @@ pub fn Firing.reach(self) -> Size {
   @spans.last().map(span => span.reach_after()) else 0
 }
 
+// The kiln's temperature at the moment that growth went past `reach`.
+pub fn Firing.temperature_at(self, reach: Size) -> F64 {
+  require @spans.last() is some(last) and reach < last.reach_after()
+
+  span = @spans[@span_at(reach)]
+  (first, last) = span.rates else panic("a span that grows has rates")
+  share = F64(reach - span.reach_before) / F64(span.growth())
+  F64(span.from) + F64(span.to - span.from) * time_to_grow(share, F64(first), F64(last))
+}
+
+// The index of the span that was growing when growth got to `reach`.
+fn Firing.span_at(self, reach: Size) -> Size {
+  require @spans.last() is some(last) and reach < last.reach_after()
+  claim result < @spans.size and @spans[result].reach_before <= reach < @spans[result].reach_after()
+
+  @spans.partition_point(span => span.reach_before <= reach) - 1
+}
+
+// The share of a span's time in which it makes this share of its growth, as its rate runs from
+// `first` to `last`. The rate changes steadily with the time, so its square does with the growth.
+fn time_to_grow(share: F64, first: F64, last: F64) -> F64 {
+  if share == 0.0 { return 0.0 }
+  rate = ((1.0 - share) * first * first + share * last * last).sqrt()
+  share * (first + last) / (first + rate)
+}
+
 // The spans are just those of the schedule's first `count` steps, in order.
 pub spec fn Schedule.is_cut_into(self, spans: [Span], count: Int) -> Bool {
   decreases max(count, 0)

@@ -27,6 +27,14 @@ test "partway through a ramp, the rate isn't rounded to a whole micrometer an ho
   expect slow_ramp(0, 1).growth_after(90 * ms_per_hour) == 40_500
 }
 
+test "growth from a standstill, after a stretch with none, begins at the temperature where it does" {
+  tiles = Tiles.of([Tile { temperature: 1000, rate: 0 }, Tile { temperature: 1100, rate: 8000 }])
+    else panic("these are valid")
+  steps: List<Step> = [Step { line: 1, action: :ramp(1200, 100) }]
+  firing = Firing.new(tiles, Schedule { start: 900, steps })
+  expect [0, 1_000_000].map(reach => firing.temperature_at(reach)) == [1000.0, 1050.0]
+}
+
 test "only the measured part of a ramp grows, in either direction" {
   expect fire(20, [:ramp(1300, 20)]).reach() == 23 * nm_per_mm
   expect fire(1300, [:ramp(20, 20)]).reach() == 23 * nm_per_mm

@@ -112,14 +112,12 @@ fn crystal_color(preview: Preview, palette: Palette, pixel: Pixel, arrival: Arri
   lit(color, sheen(crystal, offset) - if is_border { 1.1 } else { 0.0 }, palette)
 }
 
-// A ring has the color of its temperature, pales toward its outer edge, and begins with a fine
-// line.
+// A ring has the colors of the temperatures at which it grew, pales toward its outer edge, and
+// begins with a fine line.
 fn ring_color(preview: Preview, palette: Palette, reach: Size) -> Rgb {
   ring = preview.rings[rings.ring_at(preview.rings, reach)]
   across = F32(reach - ring.inner) / F32(ring.outer - ring.inner)
-  from = F32(preview.firing.spans[ring.first].from)
-  to = F32(preview.firing.spans[ring.last].to)
-  color = palette.crystal(warmth(preview, shading.mix(from, to, across)))
+  color = palette.crystal(warmth(preview, F32(preview.firing.temperature_at(reach))))
   from_inner = F32(reach - ring.inner) / F32(preview.race.wall.pixel_nm())
   line = if ring.inner == 0 {
     0.0
