@@ -126,6 +126,14 @@ test "each ring is reported with its radius, its lines and its cause" (
   start: Nearby,
   moves: List<Move>,
 ) {
+  check_rings(start, moves)
+}
+
+test "so is each of a thousand rings, whose roundings add up" {
+  check_rings(990, List.filled_by(999, at => Move.go(if at % 2 == 0 { 1131 } else { 1009 })))
+}
+
+fn check_rings(start: Nearby, moves: [Move]) {
   var expected = List<Stretch>()
   for minute in minutes_of(start, moves).filter(minute => minute.grows) {
     if expected.last() is some(ring)
@@ -148,7 +156,11 @@ test "each ring is reported with its radius, its lines and its cause" (
 
     row = rows[index]
     expect row[0] == "{index + 1}" and row[2] == "mm" and row[4] == ring.line_text()
-    expect row[1].to_float() is some(mm) and (mm - ring.mm).abs() < 0.0051
+
+    // The radius is rounded to 0.01 mm, after each of a ring's one or two spans was rounded down to
+    // a nanometer.
+    lost = 2e-6 * F64(index + 1)
+    expect row[1].to_float() is some(mm) and -0.005_001 < ring.mm - mm < 0.005_001 + lost
     expect row[5..].join(" ").cut(',').0 == "{what} {duration((ring.ends - ring.begins) * 60_000)}"
   }
 }
