@@ -10,7 +10,16 @@
   is one number in her plan, `chance`, which is the same at every temperature that grows crystals.
 - **Should a detour be held to the measured rate too?** Rule 5 is taken to limit the straight distance
   from a crystal's center. On its way around a neighbor, a crystal can cross a pixel in two thirds of
-  the measured time, though it never gets ahead of where a straight fiber would be.
+  the measured time, though it never gets ahead of where a straight fiber would be. In 1,200 random
+  plans, no crystal was more than a pixel and 0.5% ahead of the measured rate along its own path.
+- **Should crystals that are smaller than a pixel be drawn, or warned of?** Each gets a whole pixel,
+  which bends rule 5 and overstates the coverage, with no warning. With `chance 100000` and an hour
+  at 0.01 mm/h, a mug is reported as 22.8% covered, where about 0.1% would be. Leaving them out would
+  hide crystals that did start.
+- **Does a large SVG have to open outside a browser?** The wall is one embedded picture, and librsvg
+  refuses the page once that has about 2.5 million pixels. A mug 70 mm across and 220 tall has that
+  many at the default width. Cutting the wall into strips, with long runs of spaces between them,
+  gets past that limit, but may leave hairlines in the wall.
 
 ## Rules that must always hold
 1. Every crystal pixel belongs to the one crystal that reached it first.
@@ -26,7 +35,7 @@
 - The mug is a cylinder with no handle. Crystals stop at the rim and the foot.
 - A fiber takes up to 30% longer than the measured rate says, and never less. That makes the petals.
 - A crystal that goes all around the mug stops where it meets itself, with no groove there.
-- A crystal may grow around a neighbor that has stalled, though never through it.
+- A crystal may grow around a slower neighbor, though never through it.
 - A crystal can't start on a pixel that's taken. A dead heat goes to the seed that's listed first,
   and then to the crystal that chance started first.
 - Seeds start when growth does, after the last `melt`. Whatever grew before that `melt` is gone.
@@ -40,6 +49,7 @@
   picks the same spots for any schedule and width.
 - Only a full wall is reported as 100.0%, and only a bare one as 0.0%.
 - The picture is never saved over the plan.
+- A plan is UTF-8, and its lines end in LF or CR LF. A CR by itself doesn't end a comment.
 - Temperatures are whole degrees up to 3000, and paces whole degrees an hour up to 100,000. Other
   numbers have up to three decimal places. A mug is 1 to 2000 mm each way, a rate at most 1000 mm/h,
   a hold at most 1000 hours, and `chance` at most 100,000.

@@ -11,6 +11,8 @@ every temperature that your tiles don't cover.
 
 `--width` is the number of pixels around the mug. Another `--luck` starts other crystals by chance.
 The exit code is 0 even with flags, 1 for a mistake in the plan, and 2 for a bad option or file.
+Some viewers refuse an SVG whose wall has over 2.5 million pixels. Open it in a browser, or save a
+PPM.
 
 ## The plan
 
@@ -48,7 +50,9 @@ Proved, for every plan once it has been read, and every width and luck that isn'
   to the crystal that's listed first. Each owner got there before the firing ended, from its own
   center and through its own pixels. That a fiber is at most 30% late is only tested.
 - **No outrunning the tiles.** Each pixel of a crystal is nearer to its center than the firing grew
-  after that crystal's birth. Turning rows and columns into that distance is only tested.
+  after that crystal's birth. Turning rows and columns into that distance is only tested. The
+  distance is a straight one, even where a crystal bent around a neighbor. The center always gets a
+  whole pixel, so if crystals are smaller than that, the coverage is too high: raise `--width`.
 - **Starts.** Each seed is on the pixel under its spot, and starts when growth does. Any other
   crystal starts in a stretch that grows. That it gets just the growth after its own moment in that
   stretch is only tested.

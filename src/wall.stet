@@ -21,7 +21,7 @@ pub fn Mug.has(self, spot: Spot) -> Bool { spot.around <= @circumference() and s
 
 pub type Columns = Int where 8 <= it <= 20_000
 
-// Each pixel takes about 30 bytes while the picture is made.
+// Each pixel takes up to about 40 bytes while the picture is made.
 pub const max_pixels = 40_000_000
 
 // Pixels are numbered as a page is read, from the rim at the left of the picture.
