@@ -1,25 +1,7 @@
 # Notes
 
 ## Open questions
-- **Do crystals grow on the way up to the peak?** The kiln passes through the tiles' temperatures
-  before the glaze has melted. The program doesn't guess a melting point. The potter marks that ramp
-  as `melt`, and nothing grows until it has ended. With no `melt`, the glaze is molten from the start.
-- **What does the picture show for a temperature that no tile covers?** Nothing: no crystal starts,
-  grows or dissolves then. The report calls that growth unknown, and not zero.
-- **How often does a crystal start by chance?** The spec has the potter measure only growth, so this
-  is one number in her plan, `chance`, which is the same at every temperature that grows crystals.
-- **Should a detour be held to the measured rate too?** Rule 5 is taken to limit the straight distance
-  from a crystal's center. On its way around a neighbor, a crystal can cross a pixel in two thirds of
-  the measured time, though it never gets ahead of where a straight fiber would be. In 1,200 random
-  plans, no crystal was more than a pixel and 0.5% ahead of the measured rate along its own path.
-- **Should crystals that are smaller than a pixel be drawn, or warned of?** Each gets a whole pixel,
-  which bends rule 5 and overstates the coverage, with no warning. With `chance 100000` and an hour
-  at 0.01 mm/h, a mug is reported as 22.8% covered, where about 0.1% would be. Leaving them out would
-  hide crystals that did start.
-- **Does a large SVG have to open outside a browser?** The wall is one embedded picture, and librsvg
-  refuses the page once that has about 2.5 million pixels. A mug 70 mm across and 220 tall has that
-  many at the default width. Cutting the wall into strips, with long runs of spaces between them,
-  gets past that limit, but may leave hairlines in the wall.
+None.
 
 ## Rules that must always hold
 1. Every crystal pixel belongs to the one crystal that reached it first.
@@ -27,11 +9,49 @@
 3. Crystals continue across the seam, as if it weren't there.
 4. Every stretch of my firing outside my tiles' temperatures is flagged, and no growth rate is
    invented for it.
-5. No crystal is drawn larger than my measured rates allow.
+5. No crystal is drawn larger than my measured rates allow, within the two limits on this rule below.
 6. Each change in temperature leaves a ring, and the report names the step that caused it.
 7. The coverage that's reported is the coverage in the picture.
+8. My kiln is never shown heating or cooling faster than I measured, or faster than I programmed, and
+   no pace is invented for it.
+9. Crystals grow just as if I'd written out each true pace as a ramp of its own.
+10. The report's times and the chart show the same firing that grew the crystals.
 
 ## Other rules
+The owner has settled these six rules and limits:
+- Nothing grows until the last `melt` has ended, and no melting point is guessed. With no `melt`, the
+  glaze is molten from the start.
+- At a temperature that no tile covers, no crystal starts, grows or dissolves. The report calls that
+  growth unknown, and not zero.
+- `chance` is one number, which is the same at every temperature that grows crystals.
+- Rule 5 limits the straight distance from a crystal's center. On its way around a neighbor, a
+  crystal can cross a pixel in two thirds of the measured time, though it never gets ahead of where a
+  straight fiber would be.
+- A crystal that starts is at least one pixel, however little it grows. If crystals are smaller than
+  that, this bends rule 5 and overstates the coverage, with no warning.
+- A large SVG need only open in a browser. The wall is one embedded picture, and librsvg refuses the
+  page once that has about 2.5 million pixels.
+
+The kiln's pace:
+- A `kiln` line gives the fastest pace in one direction between two temperatures. It may stand
+  anywhere. Backward or equal temperatures are a mistake, and so is the later of two lines that
+  overlap in one direction.
+- At each temperature, a ramp or melt goes at the slower of its own pace and the kiln's, or as
+  programmed where no line covers it. The next step waits, and a hold keeps its whole length.
+- A ramp or melt `at full` goes at the kiln's pace, and is a mistake if any of it has none.
+- With any `kiln` line, the report ends with the firing's time, which is "at least" that if any ramp
+  or melt has an unmeasured part. A step that takes time has a row there if it's at full, is slowed,
+  or has an unmeasured stretch after the last melt and within the tiles.
+- A `melt` at full that goes nowhere needs no pace, and still melts what has grown.
+- A change of pace makes no new ring, even beside a stretch that's too quick to grow anything.
+- The chart's line is thick where a step is at full or the kiln is slower than its number, and not
+  where the two are equal. The chart shows only the hours around the growth, so a slow climb to the
+  peak may be in the report alone.
+- Each stretch of a ramp, between tiles and changes of pace, is timed in whole milliseconds, rounded
+  down. Rule 8 holds to that millisecond.
+- A row of the report is never cut or wrapped. The page widens to fit it.
+
+The rest:
 - The mug is a cylinder with no handle. Crystals stop at the rim and the foot.
 - A fiber takes up to 30% longer than the measured rate says, and never less. That makes the petals.
 - A crystal that goes all around the mug stops where it meets itself, with no groove there.
@@ -40,9 +60,8 @@
   and then to the crystal that chance started first.
 - Seeds start when growth does, after the last `melt`. Whatever grew before that `melt` is gone.
 - Growth ends with the last step. No cooling is assumed after it.
-- A crystal that starts is at least one pixel, however little it grows.
-- A stretch that grows less than a nanometer counts as no growth, and ends the ring. So a ramp past
-  two tiles whose rate is 0 leaves a ring on each side of them.
+- A stretch that grows less than a nanometer counts as no growth. If a ramp grows nothing all the way
+  from one tile to the next, as when both rates are 0, it leaves a ring on each side of them.
 - Two holds in a row are one ring. A ring that's too thin, or has no room left, is still reported.
 - If the kiln goes above the tiles after crystals have grown, they're kept, and the report warns.
 - The same plan, width and luck give the same picture. With the same mug, `chance` and luck, chance
