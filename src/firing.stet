@@ -2,6 +2,7 @@
 //
 // Every crystal shares the kiln, so one number, the *reach*, says how far growth has got. It's the
 // radius in nanometers of a crystal that started first and has met nothing.
+import ./kiln { DegreesPerHour, Kiln }
 import ./tiles { Rate, Temperature, Tiles }
 
 part proofs/firing
@@ -12,7 +13,6 @@ pub const nm_per_mm = 1_000_000
 // Far more than a kiln's controller holds, and few enough that the reach can't overflow.
 pub const max_steps = 1000
 
-pub type DegreesPerHour = Int where 1 <= it <= 100_000
 pub type HoldMs = Int where 0 <= it <= 1000 * ms_per_hour
 
 // The longest span is a ramp through every temperature, at a degree an hour.
@@ -25,7 +25,10 @@ pub type Action =
 
 // `line` is the step's place in the plan, by which the report names it.
 pub data Step { line: Int, action: Action }
-pub data Schedule { start: Temperature, steps: List<Step> } where steps.size <= max_steps
+
+// The steps as they're programmed, and the kiln that has to follow them.
+pub data Schedule { start: Temperature, steps: List<Step>, kiln: Kiln = Kiln.new() }
+  where steps.size <= max_steps
 
 // A hold, or a part of a ramp that passes no tile's temperature, so that its rate changes steadily.
 pub data Span {

@@ -1,6 +1,7 @@
 // Reads the potter's plan, which has one fact or one step of the schedule on each line.
-import ./firing { Action, DegreesPerHour, HoldMs, Schedule, Step }
+import ./firing { Action, HoldMs, Schedule, Step }
 import ./glazes { Glaze }
+import ./kiln { DegreesPerHour, Direction, Kiln, direction_of }
 import ./seeding { Chance, Seeding }
 import ./tiles { Rate, Temperature, Tile, Tiles }
 import ./wall { Micrometers, Mug, MugSize, Spot }
@@ -33,6 +34,7 @@ table Keyword | usage: Str {
   chance      | "`chance 2.5`"
   degrees     | "`degrees C` or `degrees F`"
   tile        | "`tile 1080 grows 3.5 mm/h`"
+  kiln        | "`kiln cools 1280 to 1120 at 480/h` or `kiln heats 1100 to 1280 at 90/h`"
   start       | "`start 20`"
   melt        | "`melt 1270 at 150/h`"
   ramp        | "`ramp 1080 at 200/h`"
@@ -48,6 +50,7 @@ type Draft {
   scale: Scale? = none,
   start: Temperature? = none,
   tiles: List<Tile> = [],
+  kiln: Kiln = Kiln.new(),
   steps: List<Step> = [],
 }
 
@@ -76,7 +79,7 @@ pub fn parse(text: Str) -> Plan {
   tiles = Tiles.of(draft.tiles) else fail missing(:tile)
   start = draft.start else fail missing(:start)
   if draft.steps.is_empty() { fail missing(:hold) }
-  schedule = Schedule { start, steps: draft.steps }
+  schedule = Schedule { start, steps: draft.steps, kiln: draft.kiln }
   Plan {
     mug,
     glaze: draft.glaze else :cobalt,
@@ -110,6 +113,10 @@ fn Draft.read_line(edit self, line: Int, words: [Str]) {
     ["degrees", "C"] => set_once(edit @scale, :celsius, :degrees)
     ["degrees", "F"] => set_once(edit @scale, :fahrenheit, :degrees)
     ["tile", at, "grows", rate, "mm/h"] => @add_tile(read_temperature(at), read_rate(rate))
+    ["kiln", verb, from, "to", to, "at", pace] => {
+      direction = Direction.from_name(verb) else fail misshapen("kiln")
+      @measure_kiln(direction, read_temperature(from), read_temperature(to), read_pace(pace))
+    }
     ["start", at] => set_once(edit @start, read_temperature(at), :start)
     ["melt", to, "at", pace] => @add_step(line, :melt(read_temperature(to), read_pace(pace)))
     ["ramp", to, "at", pace] => @add_step(line, :ramp(read_temperature(to), read_pace(pace)))
@@ -142,6 +149,27 @@ fn Draft.add_tile(edit self, temperature: Temperature, rate: Rate) {
   }
 
   @tiles.push(Tile { temperature, rate })
+}
+
+fn Draft.measure_kiln(
+  edit self,
+  direction: Direction,
+  from: Temperature,
+  to: Temperature,
+  pace: DegreesPerHour,
+) {
+  if from == to or direction_of(from, to) != direction {
+    order = match direction {
+      :heats => "a cooler temperature to a hotter one"
+      :cools => "a hotter temperature to a cooler one"
+    }
+
+    fail Complaint { message: "`kiln {direction.name}` has to run from {order}" }
+  }
+
+  if not @kiln.measure(from, to, pace) {
+    fail Complaint { message: "this overlaps an earlier `kiln {direction.name}` line" }
+  }
 }
 
 fn Draft.add_step(edit self, line: Int, action: Action) {

@@ -90,3 +90,37 @@ test "a schedule has at most a thousand steps" {
   expect parse(smallest + "hold 1 h\n".repeat(999)).schedule.steps.size == 1000
   expect parse(smallest + "hold 1 h\n".repeat(1000)) fails Mistake { line: some(1004), .. }
 }
+
+test "kiln lines may stand anywhere, and may touch" {
+  kiln = parse(
+    "kiln cools 1040 to 1000 at 40/h\n{smallest}kiln heats 1020 to 1060 at 90/h\n"
+      + "kiln cools 1100 to 1040 at 300/h"
+  ).schedule.kiln
+  expect [999, 1000, 1039, 1040, 1099, 1100].map(degree => kiln.fastest(:cools, degree))
+    == [none, 40, 40, 300, 300, none]
+  expect [1019, 1020, 1059, 1060].map(degree => kiln.fastest(:heats, degree))
+    == [none, 90, 90, none]
+}
+
+test "a kiln line has a ramp's limits" {
+  expect complaint(each("kiln heats 0 to 3000 at 1/h", "kiln cools 3000 to 0 at 100000/h"))
+    == "accepted"
+  rest = each("-1 to 9 at 9/h", "0 to 3001 at 9/h", "0 to 9 at 0/h", "0 to 9 at 100001/h")
+  expect complaint("kiln heats {rest}").starts_with("expected whole degrees ")
+}
+
+test "a kiln line that's backward, goes nowhere or is misshapen is refused" {
+  expect complaint("kiln cools 1000 to {each(1000, 1100)} at 200/h")
+    == "`kiln cools` has to run from a hotter temperature to a cooler one"
+  expect complaint("kiln heats 1100 to {each(1000, 1100)} at 200/h")
+    == "`kiln heats` has to run from a cooler temperature to a hotter one"
+  expect complaint(each("kiln warms 0 to 9 at 9/h", "kiln cools 9 to 0"))
+    .starts_with("write this line as `kiln cools ")
+}
+
+test "an overlap is a mistake on the later line" {
+  later = each("1041 to 900", "1200 to 1099", "1100 to 1040", "1060 to 1050", "1200 to 900")
+  expect parse(
+    "kiln cools 1100 to 1040 at 300/h\n{smallest}kiln cools {later} at 300/h"
+  ) fails Mistake { line: some(6), message: "this overlaps an earlier `kiln cools` line" }
+}
