@@ -2,7 +2,7 @@
 //
 // Every crystal shares the kiln, so one number, the *reach*, says how far growth has got. It's the
 // radius in nanometers of a crystal that started first and has met nothing.
-import ./kiln { DegreesPerHour, Kiln }
+import ./kiln { DegreesPerHour, Kiln, Pace }
 import ./tiles { Rate, Temperature, Tiles }
 
 part proofs/firing
@@ -30,11 +30,13 @@ pub data Step { line: Int, action: Action }
 pub data Schedule { start: Temperature, steps: List<Step>, kiln: Kiln = Kiln.new() }
   where steps.size <= max_steps
 
-// A hold, or a part of a ramp that passes no tile's temperature, so that its rate changes steadily.
+// A hold, or a part of a ramp that keeps one pace and passes no tile's temperature, so that its
+// rate changes steadily.
 pub data Span {
   line: Int,
   from: Temperature,
   to: Temperature,
+  pace: Pace?,  // A hold has none.
   begins_ms: Size,
   length_ms: SpanMs,
   is_molten: Bool,
@@ -143,20 +145,21 @@ pub fn Firing.new(tiles: Tiles, schedule: Schedule) -> Firing {
     spec from = temperature
     match step.action {
       :hold(length_ms) => if length_ms > 0 {
-        firing.add(step.line, temperature, temperature, length_ms, is_molten)
+        firing.add(step.line, temperature, temperature, none, length_ms, is_molten)
       }
-      :ramp(to, pace) | :melt(to, pace) => while temperature != to {
+      :ramp(to, programmed) | :melt(to, programmed) => while temperature != to {
         invariant firing.tiles == tiles
         invariant before.size <= firing.spans.size and firing.spans[..before.size] == before
-        invariant heads_for(firing.spans[before.size..], from, to, pace)
+        invariant heads_for(firing.spans[before.size..], from, to, programmed)
         invariant ends_at(firing.spans[before.size..], from) == temperature
         invariant every span in firing.spans[before.size..] {
           span.line == step.line and span.is_molten == is_molten
         }
 
-        stop = next_stop(tiles, temperature, to)
-        length_ms = (stop - temperature).abs() * ms_per_hour / pace
-        firing.add(step.line, temperature, stop, length_ms, is_molten)
+        limit = next_stop(tiles, temperature, to)
+        (stop, pace) = schedule.kiln.steady_run(temperature, limit, programmed)
+        length_ms = (stop - temperature).abs() * ms_per_hour / pace.actual
+        firing.add(step.line, temperature, stop, pace, length_ms, is_molten)
         temperature = stop
       }
     }
@@ -188,6 +191,7 @@ fn Firing.add(
   line: Int,
   from: Temperature,
   to: Temperature,
+  pace: Pace?,
   length_ms: SpanMs,
   is_molten: Bool,
 ) {
@@ -198,6 +202,7 @@ fn Firing.add(
     line,
     from,
     to,
+    pace,
     begins_ms: @length_ms(),
     length_ms,
     is_molten,
@@ -278,12 +283,14 @@ spec fn carries_out(spans: [Span], step: Step, from: Int, is_molten: Bool) -> Bo
     }
 }
 
-// Each span goes on from the last, gets nearer to `to`, and takes the time that the pace says.
-spec fn heads_for(spans: [Span], from: Int, to: Int, pace: DegreesPerHour) -> Bool {
+// Each span goes on from the last, gets nearer to `to`, and takes the time that its pace says.
+spec fn heads_for(spans: [Span], from: Int, to: Int, programmed: DegreesPerHour) -> Bool {
   every at, span in spans {
     span.from == (if at == 0 { from } else { spans[at - 1].to })
       and (span.from < span.to <= to or to <= span.to < span.from)
-      and span.length_ms == (span.to - span.from).abs() * 3_600_000 / pace
+      and span.pace is some(pace)
+      and pace.programmed == programmed
+      and span.length_ms == (span.to - span.from).abs() * 3_600_000 / pace.actual
   }
 }
 

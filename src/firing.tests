@@ -1,3 +1,4 @@
+import ./plan
 import ./samples { Move, Nearby, fire, fire_moves, hours }
 import ./tiles { Tile }
 
@@ -86,4 +87,25 @@ test "the longest ramp at the fastest rate doesn't overflow" {
   steps = List.filled_by(max_steps, line => Step { line, action: :ramp((line + 1) % 2 * 3000, 1) })
   expect Firing.new(fastest, Schedule { start: 0, steps }).reach()
     == max_steps * 3_000_000 * nm_per_mm
+}
+
+// Each span's end, and its length in minutes.
+fn timetable(lines: Str) -> List<(Int, Int)> {
+  given = plan.parse("mug 80 mm across 90 mm tall\ntile 900 grows 2 mm/h\nstart 1100\n{lines}")
+  Firing.new(given.tiles, given.schedule).spans.map(span => (span.to, span.length_ms / 60_000))
+}
+
+test "a ramp goes at the slower pace, and the hold after it keeps its length" {
+  expect timetable("""
+    kiln cools 1080 to 1040 at 300/h
+    kiln cools 1040 to 1020 at 40/h
+    {each("ramp", "melt")} 1000 at 120/h
+    hold 1 h
+    """)
+    == [(1040, 30), (1020, 30), (1000, 10), (1000, 60)]
+}
+
+test "a kiln line slows only its own direction" {
+  expect timetable("kiln heats 1000 to 1100 at 50/h\nramp 1000 at 200/h\nramp 1100 at 200/h")
+    == [(1000, 30), (1100, 120)]
 }

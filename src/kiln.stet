@@ -51,3 +51,27 @@ pub fn Kiln.measure(edit self, from: Temperature, to: Temperature, pace: Degrees
   for degree in min(from, to)..max(from, to) { @paces[(direction, degree)] = pace }
   true
 }
+
+// A ramp's pace as it's programmed, and as the kiln really keeps it.
+pub data Pace { programmed: DegreesPerHour, actual: DegreesPerHour }
+
+// How far a ramp gets from `from` toward `to` before its true pace changes, and that pace.
+pub fn Kiln.steady_run(
+  self,
+  from: Temperature,
+  to: Temperature,
+  programmed: DegreesPerHour,
+) -> (Temperature, Pace) {
+  require from != to
+
+  actual = @next_pace(from, to, programmed)
+  var stop = from
+  while stop != to and @next_pace(stop, to, programmed) == actual { stop += (to - stop).sign() }
+  (stop, Pace { programmed, actual })
+}
+
+// The true pace for the first degree of the way from `from` to `to`.
+fn Kiln.next_pace(self, from: Int, to: Int, programmed: DegreesPerHour) -> DegreesPerHour {
+  measured = if from < to { @fastest(:heats, from) } else { @fastest(:cools, from - 1) }
+  min(programmed, measured else programmed)
+}

@@ -1,4 +1,6 @@
+import ./plan
 import ./samples { sample_preview }
+import ./trials { Trial, odd_paces }
 
 test "the rings share out the covered pixels" (luck: u8) {
   preview = sample_preview(luck: luck)
@@ -43,4 +45,17 @@ test "a seed grows to the size that the tiles give, and no further" {
   (furthest, nearest) = extent(preview, columns)
   expect 12.3 < furthest < 13.0
   expect nearest > 13.0 / 1.3
+}
+
+// All that a span says about the heat, the time and the growth.
+fn course(preview: Preview) -> List<(Int, Int, Int, Int)> {
+  preview.firing.spans.map(span => (span.from, span.to, span.ends_ms(), span.reach_after()))
+}
+
+test "crystals grow just as if each true pace were written out as a ramp" (trial: Trial) {
+  measured = Preview.new(plan.parse(trial.plan(odd_paces)), 40, 1)
+  written = Preview.new(plan.parse(trial.written_out(odd_paces)), 40, 1)
+  expect course(measured) == course(written)
+  expect measured.race.crystals == written.race.crystals
+  expect measured.owners == written.owners
 }
