@@ -2,7 +2,7 @@
 //
 // Every crystal shares the kiln, so one number, the *reach*, says how far growth has got. It's the
 // radius in nanometers of a crystal that started first and has met nothing.
-import ./kiln { DegreesPerHour, Kiln, Pace }
+import ./kiln { Kiln, Pace, Programmed }
 import ./tiles { Rate, Temperature, Tiles }
 
 part proofs/firing
@@ -20,8 +20,8 @@ pub type SpanMs = Int where 0 <= it <= 3000 * ms_per_hour
 
 pub type Action =
   | hold(HoldMs)
-  | ramp(to: Temperature, pace: DegreesPerHour)
-  | melt(to: Temperature, pace: DegreesPerHour)  // A ramp that leaves the glaze molten and bare.
+  | ramp(to: Temperature, pace: Programmed)
+  | melt(to: Temperature, pace: Programmed)  // A ramp that leaves the glaze molten and bare.
 
 // `line` is the step's place in the plan, by which the report names it.
 pub data Step { line: Int, action: Action }
@@ -284,7 +284,7 @@ spec fn carries_out(spans: [Span], step: Step, from: Int, is_molten: Bool) -> Bo
 }
 
 // Each span goes on from the last, gets nearer to `to`, and takes the time that its pace says.
-spec fn heads_for(spans: [Span], from: Int, to: Int, programmed: DegreesPerHour) -> Bool {
+spec fn heads_for(spans: [Span], from: Int, to: Int, programmed: Programmed) -> Bool {
   every at, span in spans {
     span.from == (if at == 0 { from } else { spans[at - 1].to })
       and (span.from < span.to <= to or to <= span.to < span.from)

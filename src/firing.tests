@@ -109,3 +109,17 @@ test "a kiln line slows only its own direction" {
   expect timetable("kiln heats 1000 to 1100 at 50/h\nramp 1000 at 200/h\nramp 1100 at 200/h")
     == [(1000, 30), (1100, 120)]
 }
+
+test "a step at full goes at each of the kiln's paces" {
+  expect timetable("""
+    kiln cools 1200 to 1040 at 360/h
+    kiln cools 1040 to 950 at 40/h
+    {each("ramp", "melt")} 1000 at full
+    """)
+    == [(1040, 10), (1000, 60)]
+}
+
+test "a melt at full that goes nowhere needs no pace, and still melts what has grown" {
+  firing = fire(1100, [hours(3), :melt(1100, none), hours(1)])
+  expect firing.length_ms() == 4 * ms_per_hour and firing.reach() == 5 * nm_per_mm
+}

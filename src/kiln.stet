@@ -52,26 +52,58 @@ pub fn Kiln.measure(edit self, from: Temperature, to: Temperature, pace: Degrees
   true
 }
 
+// The measured pace for the first degree of the way from `from` to `to`.
+fn Kiln.fastest_from(self, from: Int, to: Int) -> DegreesPerHour? {
+  if from < to { @fastest(:heats, from) } else { @fastest(:cools, from - 1) }
+}
+
+pub data Gap { from: Temperature, to: Temperature }
+
+// Each unbroken stretch of the way from `from` to `to` that has no measured pace, in that order.
+pub fn Kiln.gaps(self, from: Temperature, to: Temperature) -> List<Gap> {
+  var gaps = List<Gap>(), at = from
+  while at != to {
+    next = at + (to - at).sign()
+    if @fastest_from(at, to) is none {
+      if gaps.last()?.to == at {
+        gaps[gaps.size - 1].to = next
+      } else {
+        gaps.push(Gap { from: at, to: next })
+      }
+    }
+
+    at = next
+  }
+
+  gaps
+}
+
+// The pace that a ramp asks for, or none if it's at full.
+pub type Programmed = DegreesPerHour?
+
 // A ramp's pace as it's programmed, and as the kiln really keeps it.
-pub data Pace { programmed: DegreesPerHour, actual: DegreesPerHour }
+pub data Pace { programmed: Programmed, actual: DegreesPerHour }
 
 // How far a ramp gets from `from` toward `to` before its true pace changes, and that pace.
 pub fn Kiln.steady_run(
   self,
   from: Temperature,
   to: Temperature,
-  programmed: DegreesPerHour,
+  programmed: Programmed,
 ) -> (Temperature, Pace) {
   require from != to
 
-  actual = @next_pace(from, to, programmed)
+  actual = slower(programmed, @fastest_from(from, to))
+    else panic("a plan is refused if it's at full across a gap")
   var stop = from
-  while stop != to and @next_pace(stop, to, programmed) == actual { stop += (to - stop).sign() }
+  while stop != to and slower(programmed, @fastest_from(stop, to)) == actual {
+    stop += (to - stop).sign()
+  }
+
   (stop, Pace { programmed, actual })
 }
 
-// The true pace for the first degree of the way from `from` to `to`.
-fn Kiln.next_pace(self, from: Int, to: Int, programmed: DegreesPerHour) -> DegreesPerHour {
-  measured = if from < to { @fastest(:heats, from) } else { @fastest(:cools, from - 1) }
-  min(programmed, measured else programmed)
+fn slower(programmed: Programmed, measured: DegreesPerHour?) -> DegreesPerHour? {
+  asked = programmed else return measured
+  min(asked, measured else asked)
 }

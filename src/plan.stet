@@ -1,7 +1,7 @@
 // Reads the potter's plan, which has one fact or one step of the schedule on each line.
 import ./firing { Action, HoldMs, Schedule, Step }
 import ./glazes { Glaze }
-import ./kiln { DegreesPerHour, Direction, Kiln, direction_of }
+import ./kiln { DegreesPerHour, Direction, Kiln, Programmed, direction_of }
 import ./seeding { Chance, Seeding }
 import ./tiles { Rate, Temperature, Tile, Tiles }
 import ./wall { Micrometers, Mug, MugSize, Spot }
@@ -36,8 +36,8 @@ table Keyword | usage: Str {
   tile        | "`tile 1080 grows 3.5 mm/h`"
   kiln        | "`kiln cools 1280 to 1120 at 480/h` or `kiln heats 1100 to 1280 at 90/h`"
   start       | "`start 20`"
-  melt        | "`melt 1270 at 150/h`"
-  ramp        | "`ramp 1080 at 200/h`"
+  melt        | "`melt 1270 at 150/h` or `melt 1270 at full`"
+  ramp        | "`ramp 1080 at 200/h` or `ramp 1080 at full`"
   hold        | "`hold 45 min` or `hold 1.5 h`"
 }
 
@@ -80,6 +80,7 @@ pub fn parse(text: Str) -> Plan {
   start = draft.start else fail missing(:start)
   if draft.steps.is_empty() { fail missing(:hold) }
   schedule = Schedule { start, steps: draft.steps, kiln: draft.kiln }
+  check_full_steps(schedule)
   Plan {
     mug,
     glaze: draft.glaze else :cobalt,
@@ -87,6 +88,20 @@ pub fn parse(text: Str) -> Plan {
     tiles,
     seeding,
     schedule,
+  }
+}
+
+// A step at full has only the kiln's pace to go by.
+fn check_full_steps(schedule: Schedule) {
+  var from = schedule.start
+  for step in schedule.steps {
+    :ramp(to, programmed) | :melt(to, programmed) = step.action else continue
+    if programmed is none and schedule.kiln.gaps(from, to).first() is some(gap) {
+      needed = "`kiln {direction_of(from, to).name}` line from {gap.from} to {gap.to}"
+      fail Mistake { line: step.line, message: "to go at full, this step needs a {needed}" }
+    }
+
+    from = to
   }
 }
 
@@ -118,8 +133,8 @@ fn Draft.read_line(edit self, line: Int, words: [Str]) {
       @measure_kiln(direction, read_temperature(from), read_temperature(to), read_pace(pace))
     }
     ["start", at] => set_once(edit @start, read_temperature(at), :start)
-    ["melt", to, "at", pace] => @add_step(line, :melt(read_temperature(to), read_pace(pace)))
-    ["ramp", to, "at", pace] => @add_step(line, :ramp(read_temperature(to), read_pace(pace)))
+    ["melt", to, "at", pace] => @add_step(line, :melt(read_temperature(to), read_programmed(pace)))
+    ["ramp", to, "at", pace] => @add_step(line, :ramp(read_temperature(to), read_programmed(pace)))
     ["hold", count, "min"] => @add_step(line, :hold(read_hold(count, 60)))
     ["hold", count, "h"] => @add_step(line, :hold(read_hold(count, 3600)))
     [first, ..] => fail misshapen(first)
@@ -208,6 +223,10 @@ fn read_pace(word: Str) -> DegreesPerHour {
   }
 
   fail expected("whole degrees an hour from 1/h to 100000/h", word)
+}
+
+fn read_programmed(word: Str) -> Programmed {
+  if word == "full" { none } else { read_pace(word) }
 }
 
 type Thousandths = Decimal(3)

@@ -124,3 +124,26 @@ test "an overlap is a mistake on the later line" {
     "kiln cools 1100 to 1040 at 300/h\n{smallest}kiln cools {later} at 300/h"
   ) fails Mistake { line: some(6), message: "this overlaps an earlier `kiln cools` line" }
 }
+
+test "a step at full is refused on its line, with its first stretch that has no pace" {
+  measured = """
+    ramp 1100 at 50/h
+    hold 1 h
+    {each("ramp", "melt")} 1000 at full
+    kiln cools 1100 to 1065 at 300/h
+    kiln cools 1035 to 1020 at 200/h
+    kiln heats 1000 to 1100 at 200/h
+    """
+  expect parse(smallest + measured) fails Mistake {
+    line: some(7),
+    message: "to go at full, this step needs a `kiln cools` line from 1065 to 1035",
+  }
+}
+
+test "with no kiln line, only a step that goes nowhere can be at full" {
+  expect complaint("ramp 1051 at full")
+    == "to go at full, this step needs a `kiln heats` line from 1050 to 1051"
+  expect complaint("{each("ramp", "melt")} 1050 at full") == "accepted"
+}
+
+expect complaint("kiln heats 0 to 9 at full").starts_with("expected whole degrees an hour")

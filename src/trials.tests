@@ -12,7 +12,8 @@ pub type Gear = Int where 0 <= it <= 4
 pub const even_paces = [20, 60, 90, 480, 100_000]
 pub const odd_paces = [7, 60, 110, 9998, 9999]
 
-pub data Leg { to: Mark, gear: Gear, melts: Bool }
+// A leg is only written `at full` if all of its way is measured.
+pub data Leg { to: Mark, gear: Gear, melts: Bool, prefers_full: Bool }
 pub type Order = hold(minutes: u8) | go(Leg)
 
 // `heats` and `cools` have the kiln's pace from each mark to the next, if it's measured.
@@ -60,18 +61,28 @@ pub fn Trial.follow(self, paces: [Int]) -> List<Followed> {
 
 fn Trial.follow_leg(self, line: Int, start: Int, leg: Leg, paces: [Int]) -> Followed {
   end = degrees_at(leg.to)
-  programmed = paces[leg.gear]
   gears = if start < end { @heats } else { @cools }
+  is_full = leg.prefers_full
+    and gears[(min(start, end) - 970) / 25..(max(start, end) - 970) / 25].all(
+      gear => gear is not none
+    )
+  number = paces[leg.gear]
   degrees = List.filled_by((end - start).abs(), count => {
     from = start + count * (end - start).sign()
     to = from + (end - start).sign()
     measured = gears[(min(from, to) - 970) / 25].map(gear => paces[gear])
-    pace = if measured is some(limit) and limit < programmed { limit } else { programmed }
+    pace = if measured is some(limit) and (is_full or limit < number) { limit } else { number }
     Degree { from, to, measured, pace }
   })
 
-  text = "{verb(leg.melts)} {end} at {programmed}/h"
-  Followed { line, text, melts: leg.melts, programmed, degrees }
+  text = "{verb(leg.melts)} {end} at {if is_full { "full" } else { "{number}/h" }}"
+  Followed {
+    line,
+    text,
+    melts: leg.melts,
+    programmed: if is_full { none } else { number },
+    degrees,
+  }
 }
 
 fn verb(melts: Bool) -> Str {
@@ -99,7 +110,7 @@ pub fn Trial.plan(self, paces: [Int]) -> Text {
 pub fn Trial.written_out(self, paces: [Int]) -> Text {
   var lines = List<Text>()
   for step in @follow(paces) {
-    if step.degrees.is_empty() { lines.push(step.text) }
+    if step.degrees.is_empty() { lines.push(step.text.replace("full", "1/h")) }
     for run in step.degrees.chunks_by(degree => degree.pace) {
       lines.push("{verb(step.melts)} {run[run.size - 1].to} at {run[0].pace}/h")
     }
