@@ -16,7 +16,7 @@ pub fn find_rings(firing: Firing) -> List<Ring> {
 
     if span.growth() == 0 { continue }
     if rings.last() is some(open)
-        and open.last == at - 1
+        and (open.last == at - 1 or is_brief_lull(firing, open.last, at))
         and continues(firing.spans[open.first], span) {
       rings[rings.size - 1] = Ring { ..open, last: at, outer: span.reach_after() }
     } else {
@@ -25,6 +25,17 @@ pub fn find_rings(firing: Firing) -> List<Ring> {
   }
 
   rings
+}
+
+// A change of pace can cut off a part of a ramp that's too quick to grow anything. Such a lull,
+// between the spans at `before` and `after`, only ends the ring if it lasts from one tile to the
+// next.
+fn is_brief_lull(firing: Firing, before: Size, after: Size) -> Bool {
+  require before < after < firing.spans.size
+
+  (from, to) = (firing.spans[before].to, firing.spans[after].from)
+  firing.spans[before..after].all(span => span.line == firing.spans[after].line)
+    and firing.tiles.all.count(tile => min(from, to) <= tile.temperature <= max(from, to)) < 2
 }
 
 // Two holds in a row have no change in temperature between them, so they make one ring.

@@ -1,6 +1,8 @@
 import ./firing { Schedule, Step, nm_per_mm }
+import ./plan
 import ./samples { Move, Nearby, fire, fire_moves, hours }
 import ./tiles { Tile, Tiles }
+import ./trials { Trial, even_paces }
 
 // Each ring's step and its outer radius in mm.
 fn summary(firing: Firing) -> List<(Int, Int)> {
@@ -43,4 +45,30 @@ test "rings fill a crystal with no gap or overlap" (start: Nearby, moves: List<M
   }
 
   expect edge == firing.reach()
+}
+
+fn firing_of(text: Str) -> Firing {
+  given = plan.parse(text)
+  Firing.new(given.tiles, given.schedule)
+}
+
+test "a change of pace makes no new ring" (trial: Trial) {
+  firing = firing_of(trial.plan(even_paces))
+  lines = find_rings(firing).map(ring => firing.spans[ring.first].line)
+  expect Set.of(lines).size == lines.size
+}
+
+test "nor does a degree between two kiln lines that's too quick to grow anything" {
+  firing = firing_of("""
+    mug 80 mm across 90 mm tall
+    tile 1000 grows 2 mm/h
+    tile {each(1049, 1050, 1051)} grows 0 mm/h
+    tile 1100 grows 2 mm/h
+    kiln cools 1100 to 1051 at 50/h
+    kiln cools 1050 to 1000 at 50/h
+    start 1100
+    ramp 1000 at 100000/h
+    """)
+  expect firing.spans.any(span => span.growth() == 0)
+  expect find_rings(firing).map(ring => (ring.first, ring.last)) == [(0, firing.spans.size - 1)]
 }
