@@ -2,7 +2,7 @@
 //
 // Every crystal shares the kiln, so one number, the *reach*, says how far growth has got. It's the
 // radius in nanometers of a crystal that started first and has met nothing.
-import ./kiln { Kiln, Pace, Programmed }
+import ./kiln { DegreesPerHour, Kiln, Pace, Programmed }
 import ./tiles { Rate, Temperature, Tiles }
 
 part proofs/firing
@@ -46,6 +46,18 @@ pub data Span {
 
 pub fn Span.is_hold(self) -> Bool { @from == @to }
 pub fn Span.ends_ms(self) -> Size { @begins_ms + @length_ms }
+
+// The time that the span loses, if the kiln is slower than its programmed number.
+pub fn Span.lost_ms(self) -> Size? {
+  pace = try @pace
+  programmed = try pace.programmed
+  if pace.actual == programmed { return none }
+  @length_ms - ramp_ms(@from, @to, programmed)
+}
+
+fn ramp_ms(from: Temperature, to: Temperature, pace: DegreesPerHour) -> SpanMs {
+  (to - from).abs() * ms_per_hour / pace
+}
 
 // How far the reach advances in the span's first `elapsed_ms`.
 pub fn Span.growth_after(self, elapsed_ms: Size) -> Size {
@@ -158,7 +170,7 @@ pub fn Firing.new(tiles: Tiles, schedule: Schedule) -> Firing {
 
         limit = next_stop(tiles, temperature, to)
         (stop, pace) = schedule.kiln.steady_run(temperature, limit, programmed)
-        length_ms = (stop - temperature).abs() * ms_per_hour / pace.actual
+        length_ms = ramp_ms(temperature, stop, pace.actual)
         firing.add(step.line, temperature, stop, pace, length_ms, is_molten)
         temperature = stop
       }

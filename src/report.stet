@@ -2,7 +2,8 @@
 import unicode
 import ./firing { Firing, Span, nm_per_mm }
 import ./flags { Flag }
-import ./plan { Scale }
+import ./kiln { Gap }
+import ./plan { Plan, Scale }
 import ./preview { Preview }
 import ./rings { Ring }
 
@@ -11,7 +12,9 @@ pub fn write(preview: Preview) -> Text {
     summary(preview),
     ring_table(preview),
     flag_list(preview.firing, preview.plan.scale, preview.flags),
-  ].join("\n") + melt_warning(preview)
+  ].join("\n")
+    + melt_warning(preview)
+    + kiln_part(preview)
 }
 
 fn summary(preview: Preview) -> Text {
@@ -108,6 +111,47 @@ fn melt_warning(preview: Preview) -> Text {
     else return ""
   line = preview.firing.spans[preview.flags[index].first].line
   "\nCrystals had grown before flag {index + 1}, and may melt then. If so, write line {line} as `melt`.\n"
+}
+
+// How long the firing really takes, and the steps whose pace is the kiln's or isn't measured.
+fn kiln_part(preview: Preview) -> Text {
+  kiln = preview.plan.schedule.kiln
+  if kiln.is_unmeasured() { return "" }
+
+  var rows: List<List<Text>> = [["Line", "Takes", "Pace"]], has_gap = false
+  for step in preview.firing.spans.chunks_by(span => span.line) {
+    (first, last) = (step[0], step[step.size - 1])
+    has_gap = has_gap or not kiln.gaps(first.from, last.to).is_empty()
+    notes = pace_notes(preview.plan, step)
+    if notes.is_empty() { continue }
+    rows.push(["{first.line}", duration(last.ends_ms() - first.begins_ms), notes.join(", ")])
+  }
+
+  at_least = if has_gap { "at least " } else { "" }
+  listed = if rows.size == 1 { "" } else { unicode.format_table(rows, [:right, :right, :left]) }
+  "\nIn your kiln, the firing takes {at_least}{duration(preview.firing.length_ms())}.\n{listed}"
+}
+
+// `step` is all of one step's spans.
+fn pace_notes(plan: Plan, step: [Span]) -> List<Text> {
+  var notes = List<Text>()
+  if step[0].pace is some(pace) and pace.programmed is none { notes.push("full") }
+  losses = step.filter_map(span => span.lost_ms())
+  if not losses.is_empty() { notes.push("slowed by {duration(losses.sum())}") }
+  for gap in gaps_that_matter(plan, step) {
+    notes.push("not measured from {gap.from} to {gap.to} {plan.scale.symbol}")
+  }
+
+  notes
+}
+
+// An unmeasured pace can only change the picture after the last melt, and within the tiles.
+fn gaps_that_matter(plan: Plan, step: [Span]) -> List<Gap> {
+  if not step[0].is_molten { return [] }
+  (coolest, hottest) = (plan.tiles.coolest(), plan.tiles.hottest())
+  from = step[0].from.clamp(coolest, hottest)
+  to = step[step.size - 1].to.clamp(coolest, hottest)
+  plan.schedule.kiln.gaps(from, to)
 }
 
 fn lines(first: Span, last: Span) -> Text {

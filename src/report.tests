@@ -1,5 +1,6 @@
 import ./plan
 import ./samples { Move, Nearby, sample_preview }
+import ./trials { Followed, Trial, even_paces }
 
 expect [59_999, 60_000, 3_599_000, 5_400_000].map(duration)
   == ["under a minute", "1 min", "1 h", "1 h 30 min"]
@@ -222,4 +223,58 @@ test "the report gives the coverage and each ring's share, as counted from the o
   // Crystal 0 is the seed.
   by_chance = Set.of(preview.owners.filter_map(owner => owner?.crystal)).size - 1
   expect report.contains("Crystals: {by_chance} by chance, and 1 from your 1 seed\n")
+}
+
+// What the report should say of a step's pace. The trial's tiles cover 1020 to 1120.
+fn expected_notes(step: Followed, is_after_melts: Bool) -> List<Text> {
+  var notes = List<Text>()
+  if step.degrees.is_empty() { return notes }
+  match step.programmed {
+    none => notes.push("full")
+    some(number) => if step.degrees.any(degree => degree.pace < number) {
+      notes.push("slowed by {duration(step.length_ms() - step.degrees.size * 3_600_000 / number)}")
+    }
+  }
+
+  within = step.degrees.filter(degree => 1020 <= min(degree.from, degree.to) < 1120)
+  for run in within.chunks_by(degree => degree.measured is none) {
+    if is_after_melts and run[0].measured is none {
+      notes.push("not measured from {run[0].from} to {run[run.size - 1].to} °C")
+    }
+  }
+
+  notes
+}
+
+test "the kiln's part matches a kiln that's followed a degree at a time" (trial: Trial) {
+  text = trial.plan(even_paces)
+  report = write(Preview.new(plan.parse(text), 8, 1))
+  (_, found) = report.cut_text("\n\nIn your kiln, the firing takes ")
+  expect (found is not none) == text.contains("kiln")
+  ending = found else return
+
+  steps = trial.follow(even_paces)
+  has_gap = steps.any(step => step.degrees.any(degree => degree.measured is none))
+  total = duration(steps.sum(step => step.length_ms()))
+  var expected: List<Text> = [if has_gap { "at least {total}." } else { "{total}." }]
+  for index, step in steps {
+    notes = expected_notes(step, not steps[index..].any(later => later.melts))
+    if notes.is_empty() { continue }
+    if expected.size == 1 { expected.push("Line Takes Pace") }
+    expected.push("{step.line} {duration(step.length_ms())} {notes.join(", ")}")
+  }
+
+  expect ending.lines().map(line => line.words().list().join(" ")) == expected
+}
+
+test "a kiln that's barely slower is still called slower, though it loses no whole millisecond" {
+  report = write(sample_preview("kiln cools 900 to 899 at 9998/h\nramp 800 at 9999/h"))
+  expect report.ends_with("  12  under a minute  slowed by under a minute\n")
+}
+
+test "a lone tile has no stretch whose pace could change the picture" {
+  text =
+    model_plan.replace("tile 11", "#") + "start 1100\nramp 900 at 100/h\nkiln heats 0 to 9 at 1/h"
+  expect write(Preview.new(plan.parse(text), 8, 1))
+    .ends_with("\n\nIn your kiln, the firing takes at least 2 h.\n")
 }

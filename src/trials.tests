@@ -21,6 +21,8 @@ pub data Trial { heats: [Gear?; 8], cools: [Gear?; 8], start: Mark, orders: List
 
 pub data Degree { from: Int, to: Int, measured: Int?, pace: Int }
 
+pub fn Degree.length_ms(self) -> Int { 3_600_000 / @pace }
+
 // One step of the plan. A hold has no degrees.
 pub data Followed {
   line: Int,
@@ -30,6 +32,8 @@ pub data Followed {
   hold_ms: Int = 0,
   degrees: List<Degree> = [],
 }
+
+pub fn Followed.length_ms(self) -> Int { @hold_ms + @degrees.sum(degree => degree.length_ms()) }
 
 // The start is on line 7, and the steps begin on line 8. The rates between tiles aren't whole.
 const glaze_lines = """
