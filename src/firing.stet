@@ -47,6 +47,11 @@ pub data Span {
 pub fn Span.is_hold(self) -> Bool { @from == @to }
 pub fn Span.ends_ms(self) -> Size { @begins_ms + @length_ms }
 
+// Whether the span is at full, or is slower than its programmed number.
+pub fn Span.is_paced_by_kiln(self) -> Bool {
+  @pace is some(pace) and pace.programmed != pace.actual
+}
+
 // The time that the span loses, if the kiln is slower than its programmed number.
 pub fn Span.lost_ms(self) -> Size? {
   pace = try @pace

@@ -117,8 +117,14 @@ fn chart(preview: Preview) -> Html {
   tiles = preview.firing.tiles
   hottest = frame.y(tiles.hottest())
   coolest = frame.y(tiles.coolest())
+  legend = if preview.plan.schedule.kiln.is_unmeasured() {
+    ""
+  } else {
+    " The line is thick where your kiln sets the pace."
+  }
+
   """
-    <text y="-12">The firing, in {preview.plan.scale.symbol} and hours. Each ring is under its own step. No tile covers the pink bands.</text>
+    <text y="-12">The firing, in {preview.plan.scale.symbol} and hours. Each ring is under its own step. No tile covers the pink bands.{legend}</text>
     <svg width="{inner_width}" height="{chart_height}">
     <rect width="{inner_width}" height="{chart_height}" fill="#f8dfda"/>
     <rect y="{hottest}" width="{inner_width}" height="{coolest - hottest}" fill="#fff"/>
@@ -132,8 +138,9 @@ fn chart(preview: Preview) -> Html {
 
 fn stroke(span: Span, frame: Frame) -> Html {
   color = if span.rates is none { "#c8321e" } else { "#3a342c" }
+  thickness = if span.is_paced_by_kiln() { 7 } else { 2 }
   """
-    <line x1="{frame.x(span.begins_ms)}" y1="{frame.y(span.from)}" x2="{frame.x(span.ends_ms())}" y2="{frame.y(span.to)}" stroke="{color}" stroke-width="2" stroke-linecap="round"/>
+    <line x1="{frame.x(span.begins_ms)}" y1="{frame.y(span.from)}" x2="{frame.x(span.ends_ms())}" y2="{frame.y(span.to)}" stroke="{color}" stroke-width="{thickness}" stroke-linecap="round"/>
     """
 }
 
@@ -148,8 +155,9 @@ fn ring_bands(preview: Preview, frame: Frame) -> List<Html> {
     left = frame.x(first.begins_ms)
     right = frame.x(last.ends_ms())
     color = palette.crystal(paint.warmth(preview, F32(first.from + last.to) / 2.0))
+    curve = outline(preview.firing.spans[ring.first..=ring.last], frame)
     bands.push("""
-      <polygon points="{left},{chart_height} {left},{frame.y(first.from)} {right},{frame.y(last.to)} {right},{chart_height}" fill="#{codec.hex(paint.to_bytes(color))}" stroke="#fff"/>
+      <polygon points="{left},{chart_height} {curve} {right},{chart_height}" fill="#{codec.hex(paint.to_bytes(color))}" stroke="#fff"/>
       """)
     if right - left < 20.0 { continue }
     middle = (left + right) / 2.0
@@ -160,6 +168,17 @@ fn ring_bands(preview: Preview, frame: Frame) -> List<Html> {
   }
 
   bands
+}
+
+// The points of the curve over one ring's spans, which bends only where the pace changes.
+fn outline(spans: [Span], frame: Frame) -> Text {
+  var points = "{frame.x(spans[0].begins_ms)},{frame.y(spans[0].from)}"
+  for run in spans.chunks_by(span => span.pace) {
+    last = run[run.size - 1]
+    points.add(" {frame.x(last.ends_ms())},{frame.y(last.to)}")
+  }
+
+  points
 }
 
 fn time_labels(preview: Preview, frame: Frame) -> List<Html> {

@@ -1,5 +1,6 @@
 import ./plan
 import ./samples { sample_preview, two_holds }
+import ./trials { Trial, even_paces }
 
 fn page_for(more_lines: Str) -> Text {
   preview = sample_preview(more_lines)
@@ -103,6 +104,48 @@ test "the chart has each ring under its own step, and draws in red just what no 
     expect is_near(top[2], xs[to]) and is_near(top[3], ys[to])
     expect names[index].ends_with(">{index + 1}")
     expect 0.0 < xs[from] < number(names[index], "x") < xs[to] < inner_width
+  }
+}
+
+test "a ring's band follows the curve where the pace changes, and the caption explains the mark" {
+  page = page_for("kiln cools 1040 to 1000 at 40/h")
+  strokes = elements(page, "line")
+  expect strokes.map(line => number(line, "stroke-width") > 2.0) == List.filled_by(9, at => at == 6)
+
+  (quick, slow) = (strokes[5], strokes[6])
+  corners = [(quick, "1"), (slow, "1"), (slow, "2")]
+  points = numbers(elements(page, "polygon")[1], "points")
+  expect points[2..points.size - 2]
+    == corners.flat_map(((line, end)) => [number(line, "x{end}"), number(line, "y{end}")])
+
+  expect page.contains("pink bands. The line is thick where your kiln sets the pace.</text>")
+  expect page.contains("   7  1 h 18 min  slowed by 48 min, not measured from 1100 to 1040 °C<")
+  expect page_for("").contains("pink bands.</text>")
+}
+
+test "the chart shows the true firing, and marks just where the kiln sets the pace" (trial: Trial) {
+  // Each stretch's end in time and degrees, and its mark. The trial has three tiles.
+  var expected = List<(Int, Int, Bool)>(), ms = 0
+  for step in trial.follow(even_paces) {
+    ms += step.hold_ms
+    if step.hold_ms > 0 { expected.push((ms, step.start, false)) }
+    for run in step.degrees.chunks_by(degree => {
+      (degree.pace, [1020, 1081, 1120].count(tile => tile <= min(degree.from, degree.to)))
+    }) {
+      ms += run.sum(degree => degree.length_ms())
+      is_marked = step.programmed.map(number => run[0].pace < number) else true
+      expected.push((ms, run[run.size - 1].to, is_marked))
+    }
+  }
+
+  preview = Preview.new(plan.parse(trial.plan(even_paces)), 8, 1)
+  frame = frame_of(preview)
+  strokes = elements(chart(preview).text(), "line")
+  expect strokes.size == expected.size
+  for at, (ends_ms, degrees, is_marked) in expected {
+    expect is_near(number(strokes[at], "x2"), frame.x(ends_ms))
+    expect is_near(number(strokes[at], "y2"), frame.y(degrees))
+    expect number(strokes[at], "stroke-width") == if is_marked { 7.0 } else { 2.0 }
   }
 }
 

@@ -27,6 +27,7 @@ pub fn Degree.length_ms(self) -> Int { 3_600_000 / @pace }
 pub data Followed {
   line: Int,
   text: Text,
+  start: Int,
   melts: Bool = false,
   programmed: Int? = none,
   hold_ms: Int = 0,
@@ -51,8 +52,12 @@ pub fn Trial.follow(self, paces: [Int]) -> List<Followed> {
   for index, order in @orders {
     line = 8 + index
     match order {
-      :hold(minutes) =>
-        steps.push(Followed { line, text: "hold {minutes} min", hold_ms: Int(minutes) * 60_000 })
+      :hold(minutes) => steps.push(Followed {
+        line,
+        text: "hold {minutes} min",
+        start: now,
+        hold_ms: Int(minutes) * 60_000,
+      })
       :go(leg) => {
         steps.push(@follow_leg(line, now, leg, paces))
         now = degrees_at(leg.to)
@@ -83,6 +88,7 @@ fn Trial.follow_leg(self, line: Int, start: Int, leg: Leg, paces: [Int]) -> Foll
   Followed {
     line,
     text,
+    start,
     melts: leg.melts,
     programmed: if is_full { none } else { number },
     degrees,
