@@ -12,13 +12,15 @@ const inner_width = 1200.0
 const max_wall_height = 900.0
 const chart_height = 230.0
 const line_height = 20.0
+const letter_width = 8.5  // In the report's type, with a little to spare.
 
 pub fn svg(preview: Preview, picture: Picture) -> Text {
   zoom = min(inner_width / F64(picture.columns), max_wall_height / F64(picture.rows))
   chart_top = margin + zoom * F64(picture.rows) + 70.0
   report_top = chart_top + chart_height + 60.0
   lines = report.write(preview)
-  width = inner_width + 2.0 * margin
+  longest = lines.lines().map(line => line.char_count()).max() else 0
+  width = max(inner_width, (letter_width * F64(longest)).ceil()) + 2.0 * margin
   height = (report_top + line_height * F64(lines.lines().size) + margin).round()
   page: Html = """
     <svg xmlns="http://www.w3.org/2000/svg" viewBox="0 0 {width} {height}" font-family="sans-serif" font-size="13" fill="#3a342c">

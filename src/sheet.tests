@@ -163,6 +163,19 @@ test "the wall, the chart and all of the report fit on the page, one under anoth
   expect tops[2] + number(texts[texts.size - 1], "y") < view[3]
 }
 
+test "the page widens for a row that names many unmeasured stretches" {
+  page =
+    page_for([1020, 1040, 1060, 1080].map(at => "kiln cools {at + 5} to {at} at 9/h\n").join(""))
+  texts = elements(page, "text")
+  (_, some(row)) = texts[texts.size - 1].cut('>') else panic("it has words")
+  expect row.count("not measured") == 5
+
+  // A monospaced letter is 0.6 of its size wide.
+  expect margin + 0.6 * 14.0 * F64(row.char_count())
+    < numbers(elements(page, "svg")[0], "viewBox")[2]
+  expect numbers(elements(page_for(""), "svg")[0], "viewBox")[2] == 1300.0
+}
+
 test "a firing that grows nothing still has a page" {
   page = page_for("melt 1300 at 100/h")
   expect page.count("<polygon") == 0 and page.contains("No rings")
