@@ -33,17 +33,8 @@ The owner has settled these six rules and limits:
   page once that has about 2.5 million pixels.
 
 The kiln's pace:
-- A `kiln` line gives the fastest pace in one direction between two temperatures. It may stand
-  anywhere. Backward or equal temperatures are a mistake, and so is the later of two lines that
-  overlap in one direction.
-- At each temperature, a ramp or melt goes at the slower of its own pace and the kiln's, or as
-  programmed where no line covers it. The next step waits, and a hold keeps its whole length.
-- A ramp or melt `at full` goes at the kiln's pace, and is a mistake if any of it has none.
-- With any `kiln` line, the report ends with the firing's time, which is "at least" that if any ramp
-  or melt has an unmeasured part. A step that takes time has a row there if it's at full, is slowed,
-  or has an unmeasured stretch after the last melt and within the tiles.
 - A `melt` at full that goes nowhere needs no pace, and still melts what has grown.
-- A change of pace makes no new ring, even beside a stretch that's too quick to grow anything.
+- A ring stays whole where a change of pace cuts off a part that's too quick to grow anything.
 - The chart's line is thick where a step is at full or the kiln is slower than its number, and not
   where the two are equal. The chart shows only the hours around the growth, so a slow climb to the
   peak may be in the report alone.

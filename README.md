@@ -36,6 +36,40 @@ hold or ramp that grows anything leaves a ring, and cooler rings are paler. In t
 is the ring's outer radius on a seeded crystal that meets nothing, and "Line" is its line in the
 plan.
 
+## Your kiln's pace
+
+No kiln cools at 9999/h, and crystals grow all the way down. Enter the fastest that yours goes, and
+the preview shows the firing that you'll really get. These lines are from examples/my-kiln.plan:
+
+    kiln heats 1100 to 1280 at 90/h
+    kiln cools 1280 to 1120 at 480/h
+    kiln cools 1120 to 1060 at 240/h
+    kiln cools 1060 to 1020 at 100/h
+
+    melt 1270 at 150/h    # The kiln falls behind above 1100.
+    ramp 1090 at full     # As fast as it can cool.
+    ramp 1010 at 200/h    # Slowed from 1060 to 1020, and not measured below that.
+
+A `kiln` line counts in its own direction only, and may stand anywhere. `cools` runs from hotter to
+cooler, and `heats` the other way. Two lines for one direction may touch, but not overlap.
+
+At each temperature, a ramp or melt goes at the slower of its own pace and the kiln's, or as
+programmed where no line covers it. The next step waits, and a hold keeps its whole length. A step
+`at full` goes at the kiln's pace, so all of its way has to be measured. A change of pace makes no
+new ring. The chart's line is thick where the kiln sets the pace, and the report gains a last part:
+
+    In your kiln, the firing takes at least 18 h 13 min.
+    Line       Takes  Pace
+      23   9 h 5 min  slowed by 45 min
+      25      26 min  full
+      27      36 min  slowed by 12 min, not measured from 1020 to 1010 °C
+      31      22 min  full
+      33  4 h 18 min  not measured from 1020 to 1000 °C
+
+It says "at least" if any part of any ramp or melt has no measured pace. "not measured" names only
+the stretches that could change the picture: those after the last melt and within your tiles. A step
+with none of these notes, or that takes no time, has no row.
+
 ## How far to trust it
 
 Proved, for every plan once it has been read, and every width and luck that isn't refused:

@@ -9,7 +9,7 @@ import sys
 import xml.etree.ElementTree as xml
 import zlib
 
-EXAMPLE = pathlib.Path(__file__).resolve().parent.parent / "examples" / "cobalt.plan"
+EXAMPLES = pathlib.Path(__file__).resolve().parent.parent / "examples"
 
 
 def glaze(*arguments):
@@ -28,9 +28,9 @@ def png_rows(png):
     return zlib.decompress(packed)
 
 
-def svg_holds_the_ppm_and_the_report():
-    report = glaze(EXAMPLE, "-o", "mug.ppm")
-    assert glaze(EXAMPLE, "-o", "mug.svg") == report
+def svg_holds_the_ppm_and_the_report(example):
+    report = glaze(example, "-o", "mug.ppm")
+    assert glaze(example, "-o", "mug.svg") == report
     _, size, _, pixels = pathlib.Path("mug.ppm").read_bytes().split(b"\n", 3)
     assert size == b"1600 590" and len(pixels) == 1600 * 590 * 3
 
@@ -53,5 +53,21 @@ def the_most_steps_and_crystals(width):
     os.remove("large.svg")
 
 
-svg_holds_the_ppm_and_the_report()
+def the_most_changes_of_pace():
+    lines = ["mug 80 mm across 90 mm tall", "chance 0", "seed 0 mm around 9 mm up", "start 0"]
+    lines += ["tile 0 grows 0.001 mm/h", "tile 3000 grows 0.001 mm/h"]
+    for at in range(3000):
+        lines += [f"kiln heats {at} to {at + 1} at {1 + at % 2}/h"]
+        lines += [f"kiln cools {at + 1} to {at} at {1 + at % 2}/h"]
+    lines += ["ramp 3000 at full", "ramp 0 at 2/h"] * 500
+    pathlib.Path("paces.plan").write_text("\n".join(lines))
+    report = glaze("paces.plan", "--width", 200, "-o", "paces.ppm")
+    assert len(re.findall("heated|cooled", report)) == 1000
+    assert "the firing takes 2250000 h.\n" in report
+    assert report.count("2250 h  full\n") == report.count("2250 h  slowed by 750 h\n") == 500
+
+
+svg_holds_the_ppm_and_the_report(EXAMPLES / "cobalt.plan")
+svg_holds_the_ppm_and_the_report(EXAMPLES / "my-kiln.plan")
+the_most_changes_of_pace()
 the_most_steps_and_crystals(int(sys.argv[1]) if len(sys.argv) > 1 else 4000)
