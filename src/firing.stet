@@ -167,7 +167,7 @@ pub fn Firing.new(tiles: Tiles, schedule: Schedule) -> Firing {
       :ramp(to, programmed) | :melt(to, programmed) => while temperature != to {
         invariant firing.tiles == tiles
         invariant before.size <= firing.spans.size and firing.spans[..before.size] == before
-        invariant heads_for(firing.spans[before.size..], from, to, programmed)
+        invariant heads_for(firing.spans[before.size..], schedule.kiln, from, to, programmed)
         invariant ends_at(firing.spans[before.size..], from) == temperature
         invariant every span in firing.spans[before.size..] {
           span.line == step.line and span.is_molten == is_molten
@@ -181,7 +181,7 @@ pub fn Firing.new(tiles: Tiles, schedule: Schedule) -> Firing {
       }
     }
 
-    prove carries_out(firing.spans[before.size..], step, from, is_molten)
+    prove carries_out(firing.spans[before.size..], schedule.kiln, step, from, is_molten)
     proof takes_one_more(schedule, firing.spans, before.size, index, is_molten)
   }
 
@@ -276,7 +276,13 @@ pub spec fn Schedule.is_cut_into(self, spans: [Span], count: Int) -> Bool {
   is_molten = every later in count - 1..@steps.size { @steps[later].action is not :melt(_, _) }
   any cut in 0..=spans.size {
     @is_cut_into(spans[..cut], count - 1)
-      and carries_out(spans[cut..], @steps[count - 1], @temperature_after(count - 1), is_molten)
+      and carries_out(
+        spans[cut..],
+        @kiln,
+        @steps[count - 1],
+        @temperature_after(count - 1),
+        is_molten,
+      )
   }
 }
 
@@ -288,25 +294,29 @@ spec fn Schedule.temperature_after(self, count: Int) -> Int {
   }
 }
 
-spec fn carries_out(spans: [Span], step: Step, from: Int, is_molten: Bool) -> Bool {
+spec fn carries_out(spans: [Span], kiln: Kiln, step: Step, from: Int, is_molten: Bool) -> Bool {
   opaque
   (every span in spans { span.line == step.line and span.is_molten == is_molten })
     and match step.action {
       :hold(0) => spans.size == 0
-      :hold(length_ms) =>
-        spans is [span] and span.from == from and span.to == from and span.length_ms == length_ms
+      :hold(length_ms) => spans is [span]
+        and span.pace is none
+        and span.from == from
+        and span.to == from
+        and span.length_ms == length_ms
       :ramp(to, pace) | :melt(to, pace) =>
-        heads_for(spans, from, to, pace) and ends_at(spans, from) == to
+        heads_for(spans, kiln, from, to, pace) and ends_at(spans, from) == to
     }
 }
 
-// Each span goes on from the last, gets nearer to `to`, and takes the time that its pace says.
-spec fn heads_for(spans: [Span], from: Int, to: Int, programmed: Programmed) -> Bool {
+// Each span goes on from the last, gets nearer to `to`, and takes the time that its true pace says.
+spec fn heads_for(spans: [Span], kiln: Kiln, from: Int, to: Int, programmed: Programmed) -> Bool {
   every at, span in spans {
     span.from == (if at == 0 { from } else { spans[at - 1].to })
       and (span.from < span.to <= to or to <= span.to < span.from)
       and span.pace is some(pace)
       and pace.programmed == programmed
+      and kiln.keeps(pace, span.from, span.to)
       and span.length_ms == (span.to - span.from).abs() * 3_600_000 / pace.actual
   }
 }

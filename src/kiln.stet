@@ -48,7 +48,18 @@ pub fn Kiln.measure(edit self, from: Temperature, to: Temperature, pace: Degrees
     if @fastest(direction, degree) is not none { return false }
   }
 
-  for degree in min(from, to)..max(from, to) { @paces[(direction, degree)] = pace }
+  for degree in min(from, to)..max(from, to) {
+    invariant every way: Direction, other: Int {
+      if way == direction and min(from, to) <= other < degree {
+        @fastest(way, other) == pace
+      } else {
+        @fastest(way, other) == (old self).fastest(way, other)
+      }
+    }
+
+    @paces[(direction, degree)] = pace
+  }
+
   true
 }
 
@@ -84,6 +95,20 @@ pub type Programmed = DegreesPerHour?
 // A ramp's pace as it's programmed, and as the kiln really keeps it.
 pub data Pace { programmed: Programmed, actual: DegreesPerHour }
 
+// It's the true pace for every degree of the way from `from` to `to`.
+pub spec fn Kiln.keeps(self, pace: Pace, from: Int, to: Int) -> Bool {
+  every degree in min(from, to)..max(from, to) {
+    is_true_pace(pace.actual, pace.programmed, @fastest(direction_of(from, to), degree))
+  }
+}
+
+// It's one of the potter's own two numbers, and no faster than either.
+spec fn is_true_pace(actual: Int, programmed: Int?, measured: Int?) -> Bool {
+  (programmed == actual or measured == actual)
+    and (if programmed is some(asked) { actual <= asked })
+    and (if measured is some(fastest) { actual <= fastest })
+}
+
 // How far a ramp gets from `from` toward `to` before its true pace changes, and that pace.
 pub fn Kiln.steady_run(
   self,
@@ -92,11 +117,18 @@ pub fn Kiln.steady_run(
   programmed: Programmed,
 ) -> (Temperature, Pace) {
   require from != to
+  claim from < result.0 <= to or to <= result.0 < from
+  claim result.1.programmed == programmed and @keeps(result.1, from, result.0)
 
   actual = slower(programmed, @fastest_from(from, to))
     else panic("a plan is refused if it's at full across a gap")
   var stop = from
   while stop != to and slower(programmed, @fastest_from(stop, to)) == actual {
+    invariant from <= stop <= to or to <= stop <= from
+    invariant every degree in min(from, stop)..max(from, stop) {
+      is_true_pace(actual, programmed, @fastest(direction_of(from, to), degree))
+    }
+
     stop += (to - stop).sign()
   }
 

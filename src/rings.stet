@@ -34,7 +34,8 @@ fn is_brief_lull(firing: Firing, before: Size, after: Size) -> Bool {
   require before < after < firing.spans.size
 
   (from, to) = (firing.spans[before].to, firing.spans[after].from)
-  firing.spans[before..after].all(span => span.line == firing.spans[after].line)
+  not firing.spans[after].is_hold()
+    and firing.spans[before..after].all(span => span.line == firing.spans[after].line)
     and firing.tiles.all.count(tile => min(from, to) <= tile.temperature <= max(from, to)) < 2
 }
 

@@ -14,6 +14,7 @@ proof fn takes_one_more(schedule: Schedule, spans: [Span], cut: Int, index: Int,
     == every later in index..schedule.steps.size { schedule.steps[later].action is not :melt(_, _) }
   require carries_out(
     spans[cut..],
+    schedule.kiln,
     schedule.steps[index],
     schedule.temperature_after(index),
     is_molten,
