@@ -324,3 +324,31 @@ spec fn heads_for(spans: [Span], kiln: Kiln, from: Int, to: Int, programmed: Pro
 spec fn ends_at(spans: [Span], from: Int) -> Int {
   if spans.size == 0 { from } else { spans[spans.size - 1].to }
 }
+
+// A span that changes the temperature is part of a ramp or a melt, and outruns neither that step's
+// number nor any pace that's measured on its way.
+pub spec fn Schedule.allows(self, span: Span) -> Bool {
+  span.from == span.to
+    or (any step in @steps { step_allows(step, span) }) and kiln_allows(@kiln, span)
+}
+
+spec fn step_allows(step: Step, span: Span) -> Bool {
+  step.line == span.line and match step.action {
+    :hold(_) => false
+    :ramp(_, programmed) | :melt(_, programmed) => is_no_faster(span, programmed)
+  }
+}
+
+spec fn kiln_allows(kiln: Kiln, span: Span) -> Bool {
+  (every degree in span.from..span.to { is_no_faster(span, kiln.fastest(:heats, degree)) })
+    and every degree in span.to..span.from { is_no_faster(span, kiln.fastest(:cools, degree)) }
+}
+
+// A span's length is rounded down, so this holds to within a millisecond.
+spec fn is_no_faster(span: Span, limit: Int?) -> Bool {
+  if limit is some(pace) {
+    (span.to - span.from).abs() * 3_600_000 < pace * (span.length_ms + 1)
+  } else {
+    true
+  }
+}

@@ -61,6 +61,15 @@ pub proof fn no_crystal_is_too_large(preview: Preview, pixel: Pixel) {
   none_outgrows(preview.race, preview.owners, pixel)
 }
 
+// No stretch of the firing is quicker than the kiln was measured to be anywhere in it, or than its
+// step was programmed.
+pub proof fn kiln_is_never_too_fast(preview: Preview) {
+  claim every span in preview.firing.spans { preview.plan.schedule.allows(span) }
+
+  schedule = preview.plan.schedule
+  firing.never_hurries(schedule, preview.firing.spans, schedule.steps.size)
+}
+
 // How many pixels are crystal.
 pub fn Preview.covered(self) -> Size { @owners.count(owner => owner is not none) }
 

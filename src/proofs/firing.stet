@@ -29,3 +29,37 @@ proof fn adds_up(spans: [Span]) {
 
   if spans.size > 0 { adds_up(spans[..spans.size - 1]) }
 }
+
+pub proof fn never_hurries(schedule: Schedule, spans: [Span], count: Int) {
+  require schedule.is_cut_into(spans, count)
+  claim every span in spans { schedule.allows(span) }
+  decreases max(count, 0)
+
+  if count == 0 { return }
+  is_molten = every later in count - 1..schedule.steps.size {
+    schedule.steps[later].action is not :melt(_, _)
+  }
+
+  from = schedule.temperature_after(count - 1)
+  prove every cut in 0..=spans.size {
+    if schedule.is_cut_into(spans[..cut], count - 1)
+        and carries_out(spans[cut..], schedule.kiln, schedule.steps[count - 1], from, is_molten) {
+      every span in spans { schedule.allows(span) }
+    }
+  } by {
+    never_hurries(schedule, spans[..cut], count - 1)
+    step_never_hurries(schedule, spans[cut..], count - 1, from, is_molten)
+  }
+}
+
+proof fn step_never_hurries(
+  schedule: Schedule,
+  spans: [Span],
+  index: Int,
+  from: Int,
+  is_molten: Bool,
+) {
+  require 0 <= index < schedule.steps.size
+  require carries_out(spans, schedule.kiln, schedule.steps[index], from, is_molten)
+  claim every span in spans { schedule.allows(span) }
+}
