@@ -72,8 +72,17 @@ pub data Gap { from: Temperature, to: Temperature }
 
 // Each unbroken stretch of the way from `from` to `to` that has no measured pace, in that order.
 pub fn Kiln.gaps(self, from: Temperature, to: Temperature) -> List<Gap> {
+  claim result.is_empty() == every degree in min(from, to)..max(from, to) {
+    @fastest(direction_of(from, to), degree) is not none
+  }
+
   var gaps = List<Gap>(), at = from
   while at != to {
+    invariant from <= at <= to or to <= at <= from
+    invariant gaps.is_empty() == every degree in min(from, at)..max(from, at) {
+      @fastest(direction_of(from, to), degree) is not none
+    }
+
     next = at + (to - at).sign()
     if @fastest_from(at, to) is none {
       if gaps.last()?.to == at {
@@ -119,6 +128,10 @@ pub fn Kiln.steady_run(
   require from != to
   claim from < result.0 <= to or to <= result.0 < from
   claim result.1.programmed == programmed and @keeps(result.1, from, result.0)
+
+  // A run isn't cut where only the kiln's line changes, since each cut rounds the time and the
+  // rate.
+  claim result.0 == to or not @keeps(result.1, result.0, result.0 + (to - from).sign())
 
   actual = slower(programmed, @fastest_from(from, to))
     else panic("a plan is refused if it's at full across a gap")
