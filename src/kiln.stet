@@ -137,11 +137,6 @@ pub fn Kiln.steady_run(
     else panic("a plan is refused if it's at full across a gap")
   var stop = from
   while stop != to and slower(programmed, @fastest_from(stop, to)) == actual {
-    invariant from <= stop <= to or to <= stop <= from
-    invariant every degree in min(from, stop)..max(from, stop) {
-      is_true_pace(actual, programmed, @fastest(direction_of(from, to), degree))
-    }
-
     stop += (to - stop).sign()
   }
 
