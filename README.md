@@ -73,8 +73,12 @@ with none of these notes, or that takes no time, has no row.
 ## How far to trust it
 
 Proved, for every plan once it has been read, and every width and luck that isn't refused:
-- **The firing is your schedule.** It has each step in order, at that step's temperatures and for
-  its time, and nothing grows until the last `melt` has ended.
+- **The firing is your schedule, at your kiln's pace.** It has each step in order, at that step's
+  temperatures. Each hold has its whole time, and nothing grows until the last `melt` has ended.
+- **No invented paces.** Every degree of a ramp or melt goes at your number or at the pace that you
+  measured for that degree and direction, and at the slower if it has both. No stretch is quicker
+  than either, apart from its time being rounded down to a millisecond. A step at full across an
+  unmeasured degree never gets a preview. That it's refused with its line is only tested.
 - **No invented rates.** There's a rate just from the coolest tile to the hottest. It's the tile's
   own at a tile, and otherwise on the line between its two neighbors, to a micrometer an hour. A
   stretch of the firing is flagged just when it leaves that range, as too cool or too hot, and then
@@ -106,15 +110,17 @@ Checked at run time: the limits on pixels and chance crystals, and that each see
 
 Only tested:
 - Reading the plan and the options.
+- That the crystals are the same, pixel for pixel, as with each true pace written out as a ramp; and
+  that a change of pace makes no new ring.
 - The fibers' shapes and times, against a slow model that shares only the petals with the code; and
   that moving the seam changes nothing.
 - How often, where and when chance starts a crystal, and the count of those that got started.
 - The report's words and figures. Its rings and flags are compared with a kiln that's followed a
-  minute at a time.
+  minute at a time, and its last part with one that's followed a degree at a time.
 - The pictures: that they show just the pixels that are counted, each in its own crystal and in the
   color of the temperature at which it grew, with lines between rings and grooves between crystals,
-  in the plan's glaze; and the page's ruler and chart. Finer points of their looks, such as the
-  glaze's streaks and the page's margins, aren't tested.
+  in the plan's glaze; and the page's ruler and chart, with its thick lines. Finer points of their
+  looks, such as the glaze's streaks and the page's margins, aren't tested.
 - The largest picture, by slow/largest.sh, in about two minutes.
 
 The petals, the colors and `chance` aren't measured from anything. It's a preview of what might
