@@ -5,7 +5,8 @@ None.
 
 ## Rules that must always hold
 1. Every crystal pixel belongs to the one crystal that reached it first.
-2. A crystal is all in one piece. Its fibers stop at another crystal, and never come out beyond it.
+2. A crystal is all in one piece. Its fibers stop at another crystal or at unglazed clay, and never
+   come out beyond either.
 3. Crystals continue across the seam, as if it weren't there.
 4. Every stretch of my firing outside my tiles' temperatures is flagged, and no growth rate is
    invented for it.
@@ -16,6 +17,8 @@ None.
    no pace is invented for it.
 9. Crystals grow just as if I'd written out each true pace as a ramp of its own.
 10. The report's times and the chart show the same firing that grew the crystals.
+11. No crystal is ever shown on unglazed clay.
+12. A plan with no `unglazed` line gives the same report and picture as it did before there were bands.
 
 ## Other rules
 The owner has settled these six rules and limits:
@@ -41,6 +44,12 @@ The kiln's pace:
 - Each stretch of a ramp, between tiles and changes of pace, is timed in whole milliseconds, rounded
   down. Rule 8 holds to that millisecond.
 - A row of the report is never cut or wrapped. The page widens to fit it.
+
+Unglazed bands:
+- A seed goes by the row that it's on, and one on the line between two rows is on the lower. So a seed
+  exactly on a band's top edge comes to nothing.
+- The clay is the same color under every glaze.
+- Spots that chance picks on the clay still count toward the limit of a million.
 
 The rest:
 - The mug is a cylinder with no handle. Crystals stop at the rim and the foot.
