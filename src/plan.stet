@@ -1,4 +1,5 @@
 // Reads the potter's plan, which has one fact or one step of the schedule on each line.
+import ./bands { Band }
 import ./firing { Action, HoldMs, Schedule, Step }
 import ./glazes { Glaze }
 import ./kiln { DegreesPerHour, Direction, Kiln, Programmed, direction_of }
@@ -15,6 +16,7 @@ pub table Scale | symbol: Str {
 pub data Plan {
   mug: Mug,
   glaze: Glaze,
+  bands: List<Band>,
   scale: Scale,
   tiles: Tiles,
   seeding: Seeding,
@@ -30,6 +32,7 @@ pub data Mistake { line: Int?, message: Text }
 table Keyword | usage: Str {
   mug         | "`mug 82 mm across 95 mm tall`"
   glaze       | "`glaze cobalt`"
+  unglazed    | "`unglazed 0 to 8 mm up`"
   seed        | "`seed 60 mm around 45 mm up`"
   chance      | "`chance 2.5`"
   degrees     | "`degrees C` or `degrees F`"
@@ -45,6 +48,7 @@ table Keyword | usage: Str {
 type Draft {
   mug: Mug? = none,
   glaze: Glaze? = none,
+  bands: List<(Int, Band)> = [],  // Each with its line.
   chance: Chance? = none,
   seeds: List<(Int, Spot)> = [],  // Each with its line.
   scale: Scale? = none,
@@ -71,6 +75,10 @@ pub fn parse(text: Str) -> Plan {
     if not mug.has(spot) { fail off_the_mug(line, mug) }
   }
 
+  for (line, band) in draft.bands {
+    if band.high > mug.tall { fail above_the_rim(line, mug) }
+  }
+
   seeding = Seeding {
     seeds: draft.seeds.map(((_, spot)) => spot),
     chance: draft.chance else default_chance,
@@ -84,6 +92,7 @@ pub fn parse(text: Str) -> Plan {
   Plan {
     mug,
     glaze: draft.glaze else :cobalt,
+    bands: draft.bands.map(((_, band)) => band),
     scale: draft.scale else :celsius,
     tiles,
     seeding,
@@ -106,8 +115,16 @@ fn check_full_steps(schedule: Schedule) {
 }
 
 fn off_the_mug(line: Int, mug: Mug) -> Mistake {
-  size = "{Thousandths.units(mug.circumference())} mm around and {Thousandths.units(mug.tall).text().without_trailing_zeros()} mm tall"
+  size = "{Thousandths.units(mug.circumference())} mm around and {height_of(mug)} tall"
   Mistake { line, message: "this seed is off the mug, which is {size}" }
+}
+
+fn above_the_rim(line: Int, mug: Mug) -> Mistake {
+  Mistake { line, message: "this band ends above the rim, which is {height_of(mug)} up" }
+}
+
+fn height_of(mug: Mug) -> Text {
+  "{Thousandths.units(mug.tall).text().without_trailing_zeros()} mm"
 }
 
 fn missing(keyword: Keyword) -> Mistake {
@@ -124,6 +141,9 @@ fn Draft.read_line(edit self, line: Int, words: [Str]) {
       @seeds.push((line, Spot { around: read_distance(around), up: read_distance(up) }))
     }
     ["glaze", name] => set_once(edit @glaze, read_glaze(name), :glaze)
+    ["unglazed", low, "to", high, "mm", "up"] => {
+      @add_band(line, read_distance(low), read_distance(high))
+    }
     ["chance", count] => set_once(edit @chance, read_chance(count), :chance)
     ["degrees", "C"] => set_once(edit @scale, :celsius, :degrees)
     ["degrees", "F"] => set_once(edit @scale, :fahrenheit, :degrees)
@@ -156,6 +176,14 @@ fn set_once<T>(edit slot: T?, take value: T, keyword: Keyword) {
   }
 
   slot = value
+}
+
+fn Draft.add_band(edit self, line: Int, low: Micrometers, high: Micrometers) {
+  if low >= high {
+    fail Complaint { message: "a band's first height has to be below its second" }
+  }
+
+  @bands.push((line, Band { low, high }))
 }
 
 fn Draft.add_tile(edit self, temperature: Temperature, rate: Rate) {

@@ -147,3 +147,32 @@ test "with no kiln line, only a step that goes nowhere can be at full" {
 }
 
 expect complaint("kiln heats 0 to 9 at full").starts_with("expected whole degrees an hour")
+
+expect parse(smallest).bands.is_empty()
+
+test "unglazed lines may stand anywhere, and may touch or overlap" {
+  plan = parse(
+    "unglazed 82.5 to 90 mm up\n{smallest}unglazed 0 to 8 mm up\nunglazed 8 to 8.001 mm up\n"
+      + "unglazed 0 to 8 mm up"
+  )
+  expect plan.bands.map(band => (band.low, band.high))
+    == [(82_500, 90_000), (0, 8000), (8000, 8001), (0, 8000)]
+}
+
+test "a band has to run upward" {
+  expect complaint("unglazed {each("30", "30.001", "95")} to 30 mm up")
+    == "a band's first height has to be below its second"
+}
+
+test "a band above the rim is a mistake on its own line, even before the mug's" {
+  message = "this band ends above the rim, which is 90 mm up"
+  expect complaint("unglazed {each(0, 90)} to 90.001 mm up") == message
+  expect parse("\nunglazed 0 to 91 mm up\n{smallest}") fails Mistake { line: some(2), .. }
+}
+
+test "a band's heights are written as a seed's are" {
+  height = each("-1", "0.0001", "10000.001", "foot")
+  expect complaint(each("unglazed {height} to 8 mm up", "unglazed 0 to {height} mm up"))
+    == complaint("seed 0 mm around {height} mm up")
+  expect complaint("unglazed 0 to 8 mm") == "write this line as `unglazed 0 to 8 mm up`"
+}
