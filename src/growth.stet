@@ -14,8 +14,15 @@ fn Arrival.beats(self, other: Arrival) -> Bool {
   (@reach, @crystal, @laps) < (other.reach, other.crystal, other.laps)
 }
 
-// `limit` is the reach at which the firing ends.
-pub data Race { wall: Wall, crystals: List<Crystal>, limit: Size }
+// `unglazed` has a flag for each row, and `limit` is the reach at which the firing ends.
+pub data Race { wall: Wall, unglazed: List<Bool>, crystals: List<Crystal>, limit: Size }
+  where unglazed.size == wall.rows
+
+pub fn Race.is_clay(self, pixel: Pixel) -> Bool {
+  require pixel < @wall.size()
+
+  @unglazed[@wall.row_of(pixel)]
+}
 
 // The least time in which a crystal crosses from a pixel to the next. Fibers that run diagonally
 // cross a pixel's side in 0.71 of its width, so this holds back only growth around an obstacle.
@@ -58,7 +65,7 @@ data Tip { pixel: Pixel, arrival: Arrival }
 
 fn is_sooner(a: Tip, b: Tip) -> Bool { a.arrival.reach < b.arrival.reach }
 
-// Returns each pixel's owner, or none where the glaze stays bare.
+// Returns each pixel's owner, or none where there's clay or the glaze stays bare.
 pub fn Race.run(self) -> List<Arrival?> {
   claim @ends_with(result)
 
@@ -130,8 +137,8 @@ fn Race.spread_to(self, edit owners: List<Arrival?>, edit tips: Heap<Tip>, tip: 
   @offer(edit owners, edit tips, next, arrival, proof_only(tip.arrival.reach))
 }
 
-// Gives the pixel to this arrival, if it comes in time and is the first so far. Every arrival up to
-// `now` is final.
+// Gives a glazed pixel to this arrival, if it comes in time and is the first so far. Every arrival
+// up to `now` is final.
 fn Race.offer(
   self,
   edit owners: List<Arrival?>,
@@ -147,7 +154,7 @@ fn Race.offer(
   claim keeps_final(old owners, owners, now)
   claim @is_answered(owners, pixel, arrival)
 
-  if arrival.reach >= @limit { return }
+  if arrival.reach >= @limit or @is_clay(pixel) { return }
   if owners[pixel] is some(owner) and not arrival.beats(owner) { return }
   owners[pixel] = arrival
   tips.push(Tip { pixel, arrival }, is_sooner)

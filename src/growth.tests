@@ -19,15 +19,17 @@ type Limit = Int where 0 <= it <= columns  // Enough for a fiber to go most of t
 // Few shapes and whole millimeters, so that dead heats are common.
 data Start { column: Column, row: Row, born: Early, shape: Early }
 type Starts = List<Start> where it.size <= 8
+type ClayRows = List<Row> where it.size <= 3
 
-fn race_of(starts: [Start], limit: Limit, turn: Column = 0) -> Race {
+fn race_of(starts: [Start], limit: Limit, turn: Column = 0, clay: [Row] = []) -> Race {
   crystals = starts.map(start => Crystal {
     center: start.row * columns + (start.column + turn) % columns,
     born: start.born * mm,
     shape: start.shape,
   })
 
-  Race { wall: small_wall(columns, rows), crystals, limit: limit * mm }
+  unglazed = List.filled_by(rows, row => clay.any(waxed => waxed == row))
+  Race { wall: small_wall(columns, rows), unglazed, crystals, limit: limit * mm }
 }
 
 // The four pixels that touch one, worked out without the wall's help.
@@ -51,10 +53,12 @@ fn fiber_time(crystal: Crystal, right: Int, down: Int) -> Int {
 
 // Looks at every way that any crystal could take a bare pixel, takes the earliest, and starts over.
 // The crystals grow on a flat strip with no ends and no seam, which is wound around the mug.
+// A move onto an unglazed row comes to nothing.
 fn model(race: Race) -> List<Arrival?> {
   var owners = List<Arrival?>.filled(columns * rows, none)
   var moves = List<(Int, Int, Int, Int)>()
   for index, crystal in race.crystals {
+    if race.unglazed[crystal.center / columns] { continue }
     moves.push((crystal.born, index, crystal.center % columns, crystal.center / columns))
   }
 
@@ -67,7 +71,7 @@ fn model(race: Race) -> List<Arrival?> {
 
     crystal = race.crystals[index]
     for (to_x, to_y) in [(x - 1, y), (x + 1, y), (x, y - 1), (x, y + 1)] {
-      if not (0 <= to_y < rows) { continue }
+      if not (0 <= to_y < rows) or race.unglazed[to_y] { continue }
       fiber = fiber_time(crystal, to_x - crystal.center % columns, to_y - crystal.center / columns)
       moves.push((max(fiber, reach + least_step), index, to_x, to_y))
     }
@@ -81,6 +85,27 @@ fn model(race: Race) -> List<Arrival?> {
 test "each pixel goes to the first to reach it, as in a slow model" (starts: Starts, limit: Limit) {
   race = race_of(starts, limit)
   expect race.run() == model(race)
+}
+
+test "so does each glazed pixel of a wall with clay" (
+  starts: Starts,
+  limit: Limit,
+  clay: ClayRows,
+) {
+  race = race_of(starts, limit, clay: clay)
+  expect race.run() == model(race)
+}
+
+test "no crystal is on clay, or across it from its center" (
+  starts: Starts,
+  limit: Limit,
+  clay: ClayRows,
+) {
+  for pixel, owner in race_of(starts, limit, clay: clay).run() {
+    arrival = owner else continue
+    (row, home) = (pixel / columns, starts[arrival.crystal].row)
+    expect not clay.any(waxed => min(row, home) <= waxed <= max(row, home))
+  }
 }
 
 // Who got to each pixel, when, and which way.
@@ -133,7 +158,8 @@ test "no crystal jumps ahead, even around a neighbor" (starts: Starts, limit: Li
 
 test "a lone crystal on the seam fills its fibers' circle, and no more" (shape: Shape) {
   crystals: List<Crystal> = [Crystal { center: 25 * 71, born: 3 * mm, shape }]
-  owners = Race { wall: small_wall(71, 51), crystals, limit: 23 * mm }.run()
+  unglazed = List.filled(51, false)
+  owners = Race { wall: small_wall(71, 51), unglazed, crystals, limit: 23 * mm }.run()
   for pixel, owner in owners {
     radius = F64(min(pixel % 71, 71 - pixel % 71)).hypot(F64(pixel / 71 - 25))
     if radius >= 20.0 { expect owner is none }
@@ -144,7 +170,7 @@ test "a lone crystal on the seam fills its fibers' circle, and no more" (shape: 
 // How many pixels a lone crystal covers on a wall that's one pixel tall.
 fn covered_in_a_row(wall_columns: Columns, shape: Shape, limit: Size) -> Size {
   crystals: List<Crystal> = [Crystal { center: 35, born: 0, shape }]
-  Race { wall: small_wall(wall_columns, 1), crystals, limit }.run()
+  Race { wall: small_wall(wall_columns, 1), unglazed: [false], crystals, limit }.run()
     .count(owner => owner is not none)
 }
 

@@ -1,4 +1,5 @@
 // A plan, carried out. The report and the pictures all read this one result.
+import ./bands { unglazed_rows }
 import ./firing { Firing }
 import ./flags { Flag, are_flags_of }
 import ./growth { Arrival, Race, none_outgrows }
@@ -35,7 +36,13 @@ pub fn Preview.new(take plan: Plan, columns: Columns, luck: Int) -> Preview {
 
   wall = Wall.of(plan.mug, columns) else fail TooManyPixels {}
   firing = Firing.new(plan.tiles, plan.schedule)
-  race = Race { wall, crystals: plan.seeding.crystals(firing, wall, luck), limit: firing.reach() }
+  race = Race {
+    wall,
+    unglazed: unglazed_rows(wall, plan.bands),
+    crystals: plan.seeding.crystals(firing, wall, luck),
+    limit: firing.reach(),
+  }
+
   owners = race.run()
   Preview {
     plan,

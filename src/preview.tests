@@ -59,3 +59,28 @@ test "crystals grow just as if each true pace were written out as a ramp" (trial
   expect measured.race.crystals == written.race.crystals
   expect measured.owners == written.owners
 }
+
+test "chance picks the same spots with bands, and those on clay come to nothing" (luck: u8) {
+  glazed = sample_preview("chance 20", luck: luck)
+  waxed = sample_preview("chance 20\nunglazed 0 to 20 mm up", luck: luck)
+  expect waxed.race.crystals == glazed.race.crystals
+  expect waxed.owners[20 * 71..].all(owner => owner is none)
+  expect waxed.rings == glazed.rings and waxed.flags == glazed.flags
+}
+
+test "a seed on an unglazed row doesn't start, even outside the band itself" {
+  // The band is in the row from 20 to 21 mm up. A seed between two rows is on the lower.
+  (up, count) = each(("20", 1), ("20.001", 0), ("20.5", 0), ("21", 0), ("21.001", 1))
+  preview = sample_preview("chance 0\nunglazed 20.4 to 20.6 mm up\nseed 9 mm around {up} mm up")
+  expect preview.started() == (count, 0)
+  expect (preview.covered() > 0) == (count > 0)
+}
+
+test "the thinnest stripe stops a crystal, which grows on its own side as before" {
+  seed = "chance 0\nseed 0 mm around 20 mm up\n"
+  glazed = sample_preview(seed)
+  waxed = sample_preview(seed + "unglazed 25.5 to 25.501 mm up")
+  expect glazed.owners[..14 * 71].any(owner => owner is not none)
+  expect waxed.owners[..15 * 71].all(owner => owner is none)
+  expect waxed.owners[15 * 71..] == glazed.owners[15 * 71..]
+}
