@@ -80,6 +80,11 @@ pub proof fn kiln_is_never_too_fast(preview: Preview) {
 // How many pixels are crystal.
 pub fn Preview.covered(self) -> Size { @owners.count(owner => owner is not none) }
 
+// How many pixels are clay.
+pub fn Preview.unglazed(self) -> Size {
+  @race.unglazed.count(is_clay => is_clay) * @race.wall.columns
+}
+
 // How many pixels each ring has, in all the crystals together.
 pub fn Preview.ring_sizes(self) -> List<Size> {
   claim result.size == @rings.size

@@ -18,7 +18,6 @@ pub fn write(preview: Preview) -> Text {
 }
 
 fn summary(preview: Preview) -> Text {
-  covered = preview.covered()
   size = preview.owners.size
   (seeded, by_chance) = preview.started()
   seeds = preview.plan.seeding.seeds.size
@@ -28,11 +27,21 @@ fn summary(preview: Preview) -> Text {
     ", and {seeded} from your {seeds.with_noun("seed", "seeds")}"
   }
 
-  """
-    Coverage: {percent(covered, size)} of the wall ({covered.with_commas()} of {size.with_commas()} pixels)
-    Crystals: {by_chance} by chance{from_seeds}
+  unglazed = if preview.plan.bands.is_empty() {
+    ""
+  } else {
+    "Unglazed: {share_of_wall(preview.unglazed(), size)}\n"
+  }
 
+  """
+    Coverage: {share_of_wall(preview.covered(), size)}
+    Crystals: {by_chance} by chance{from_seeds}
+    {unglazed}
     """
+}
+
+fn share_of_wall(pixels: Size, size: Size) -> Text {
+  "{percent(pixels, size)} of the wall ({pixels.with_commas()} of {size.with_commas()} pixels)"
 }
 
 fn ring_table(preview: Preview) -> Text {

@@ -278,3 +278,15 @@ test "a lone tile has no stretch whose pace could change the picture" {
   expect write(Preview.new(plan.parse(text), 8, 1))
     .ends_with("\n\nIn your kiln, the firing takes at least 2 h.\n")
 }
+
+test "only all of the wall is called 100% unglazed, and none is called 0%" {
+  (heights, figures) = each(
+    ("0 to 0.001", "<0.1% of the wall (71"),
+    ("0 to 1999.5", ">99.9% of the wall (283,929"),
+    ("0 to 1999.501", "100.0% of the wall (284,000"),
+  )
+  text = model_plan.replace("22.6 mm across 40", "11.3 mm across 2000")
+    + "start 1000\nhold 1 h\nunglazed {heights} mm up"
+  expect write(Preview.new(plan.parse(text), 71, 1)).lines()[2]
+    == "Unglazed: {figures} of 284,000 pixels)"
+}
