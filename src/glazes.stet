@@ -22,6 +22,9 @@ pub fn Glaze.palette(self) -> Palette {
   }
 }
 
+// Unglazed clay is a brick red, which none of the glazes or their crystals comes near.
+pub fn clay() -> Rgb { from_hex(0xb8503c) }
+
 // Colors are mixed as sRGB values. In linear light, the pale rings would wash out the deep ones.
 fn from_hex(hex: u32) -> Rgb { srgb(hex).to_srgb() }
 

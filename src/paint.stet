@@ -3,7 +3,7 @@ import math { pi }
 import shading { Rgb, noise, saturate, smoothstep, vec2 }
 import ./crystal { Crystal }
 import ./firing { nm_per_mm }
-import ./glazes { Palette }
+import ./glazes { Palette, clay }
 import ./growth { Arrival }
 import ./preview { Preview }
 import ./rings { Ring }
@@ -63,6 +63,7 @@ fn blur(edit levels: [F32], length: Size, radius: Size, pixel_at: fn(Int) -> Pix
 }
 
 fn color_at(preview: Preview, palette: Palette, pixel: Pixel, halo: F32) -> Rgb {
+  if preview.race.is_clay(pixel) { return clay() }
   glaze = bare_glaze(preview, palette, pixel).mix(palette.thick * 0.6, saturate(1.1 * halo))
   arrival = preview.owners[pixel] else return glaze
 

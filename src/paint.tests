@@ -289,5 +289,28 @@ test "a crystal is shaded by its own petals, darker in the notches between them"
   expect notches.sum() / notches.size * 10 < petals.sum() / petals.size * 9
 }
 
+const stripes = "unglazed 0 to 3 mm up\nunglazed 22.2 to 22.3 mm up\nunglazed 39 to 40 mm up\n"
+
+fn is_striped(pixel: Int) -> Bool { pixel / 71 is 0 | 17 | 37..=39 }
+
+test "unglazed rows are one plain clay color, and nothing in any glaze is close to it" (luck: u8) {
+  preview = sample_preview(stripes + "chance 10\nseed 0 mm around 20 mm up", luck: luck)
+  picture = paint(preview, each(Glaze.all).palette())
+  for pixel in 0..71 * 40 {
+    color = picture.color(pixel)
+    difference =
+      (Int(color[0]) - 0xb8).abs() + (Int(color[1]) - 0x50).abs() + (Int(color[2]) - 0x3c).abs()
+    expect if is_striped(pixel) { difference == 0 } else { difference > 20 }
+  }
+}
+
+test "between the bands, just the pixels that are counted are painted as crystal" (luck: u8) {
+  preview = sample_preview(stripes + "chance 10\nseed 0 mm around 20 mm up", luck: luck)
+  picture = paint(preview, telltale())
+  for pixel, owner in preview.owners {
+    expect (picture.color(pixel)[2] > 0 and not is_striped(pixel)) == (owner is not none)
+  }
+}
+
 expect Picture { columns: 2, rows: 1, bytes: copy "abcdef".bytes }.ppm()
   == "P6\n2 1\n255\nabcdef".bytes

@@ -43,9 +43,10 @@ fn unrolled_wall(preview: Preview, picture: Picture, zoom: F64) -> List<Html> {
   per_mm = width * 1000.0 / F64(mug.circumference())
   address = Url.picture("data:image/png;base64,{codec.base64(png.encode(picture))}")
     else panic("that's a PNG")
+  legend = if preview.plan.bands.is_empty() { "" } else { " The plain brick red is unglazed clay." }
   var parts: List<Html> = [
     """
-      <text y="-12">The unrolled wall, in mm. Its left and right edges join at the seam.</text>
+      <text y="-12">The unrolled wall, in mm. Its left and right edges join at the seam.{legend}</text>
       <image width="{width}" height="{height}" href="{address}"/>
       """,
   ]

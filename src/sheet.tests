@@ -176,6 +176,13 @@ test "the page widens for a row that names many unmeasured stretches" {
   expect numbers(elements(page_for(""), "svg")[0], "viewBox")[2] == 1300.0
 }
 
+test "the caption says what the clay is, only if there is some" {
+  page = page_for("unglazed 0 to 4 mm up")
+  expect page.contains("join at the seam. The plain brick red is unglazed clay.</text>")
+  expect page.contains(">Unglazed: 10.0% of the wall (284 of 2,840 pixels)<")
+  expect page_for("").contains("join at the seam.</text>")
+}
+
 test "a firing that grows nothing still has a page" {
   page = page_for("melt 1300 at 100/h")
   expect page.count("<polygon") == 0 and page.contains("No rings")
