@@ -2,6 +2,7 @@
 import codec
 import markup
 import ./firing { Span }
+import ./glazes { clay }
 import ./paint { Picture }
 import ./png
 import ./preview { Preview }
@@ -47,7 +48,7 @@ fn unrolled_wall(preview: Preview, picture: Picture, zoom: F64) -> List<Html> {
   var parts: List<Html> = [
     """
       <text y="-12">The unrolled wall, in mm. Its left and right edges join at the seam.{legend}</text>
-      <image width="{width}" height="{height}" href="{address}"/>
+      <image width="{width}" height="{height}" href="{address}"/>{clay_strips(preview, zoom)}
       """,
   ]
 
@@ -65,6 +66,25 @@ fn unrolled_wall(preview: Preview, picture: Picture, zoom: F64) -> List<Html> {
   }
 
   parts
+}
+
+// A viewer blurs the picture as it enlarges it, which would smear crystals onto the clay. So the
+// clay is drawn again on top.
+fn clay_strips(preview: Preview, zoom: F64) -> List<Html> {
+  width = zoom * F64(preview.race.wall.columns)
+  color = codec.hex(paint.to_bytes(clay()))
+  var strips = List<Html>(), top = 0
+  for run in preview.race.unglazed.chunks_by(is_clay => is_clay) {
+    if run[0] {
+      strips.push(
+        "<rect y='{zoom * F64(top)}' width='{width}' height='{zoom * F64(run.size)}' fill='#{color}'/>"
+      )
+    }
+
+    top += run.size
+  }
+
+  strips
 }
 
 // The first of 1, 2, 5, 10, 20, 50 and so on that's at least `least`.

@@ -183,6 +183,22 @@ test "the caption says what the clay is, only if there is some" {
   expect page_for("").contains("join at the seam.</text>")
 }
 
+test "the page lays plain clay over just the unglazed rows" {
+  page = page_for("unglazed 0 to 3 mm up\nunglazed 3 to 4 mm up\nunglazed 22.2 to 22.3 mm up")
+  image = elements(page, "image")[0]
+  (_, some(on_top)) = page.cut_text("<image") else panic("it has the wall")
+  strips = elements(on_top, "rect").filter(rect => rect.contains("#b8503c"))
+  expect strips.size == 2
+  row_height = number(image, "height") / 40.0
+  for at, (top, rows) in [(17.0, 1.0), (36.0, 4.0)] {
+    expect is_near(number(strips[at], "y"), top * row_height)
+    expect is_near(number(strips[at], "height"), rows * row_height)
+    expect number(strips[at], "width") == number(image, "width")
+  }
+
+  expect not page_for("").contains("#b8503c")
+}
+
 test "a firing that grows nothing still has a page" {
   page = page_for("melt 1300 at 100/h")
   expect page.count("<polygon") == 0 and page.contains("No rings")
