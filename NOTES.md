@@ -48,7 +48,8 @@ The kiln's pace:
 Unglazed bands:
 - A seed goes by the row that it's on, and one on the line between two rows is on the lower. So a seed
   exactly on a band's top edge comes to nothing.
-- The clay is the same color under every glaze.
+- The clay is the same color with every glaze.
+- The glaze darkens within about 2 mm of a crystal, even across a stripe that's thinner than that.
 - Spots that chance picks on the clay still count toward the limit of a million.
 
 The rest:

@@ -36,6 +36,31 @@ hold or ramp that grows anything leaves a ring, and cooler rings are paler. In t
 is the ring's outer radius on a seeded crystal that meets nothing, and "Line" is its line in the
 plan.
 
+## Unglazed bands
+
+If you wax the foot, the lip or a stripe, say where:
+
+    unglazed 0 to 8 mm up
+    unglazed 92.5 to 95 mm up
+
+A band goes all around the mug, between those heights above the foot. The first has to be below the
+second, and the second can't be above the rim. You may have any number of these lines, anywhere, and
+bands may touch or overlap.
+
+The picture's rows share the mug's height equally. A row is unglazed if any part of it is inside a
+band, but not if it just touches a band's edge. So even the thinnest band takes a whole row, and a
+larger `--width` follows your bands more closely. Both pictures show those rows as plain, brick-red
+clay.
+
+A crystal stops at the clay as it does at the rim, and never comes out on the other side. None
+starts there: chance picks the same spots as without the bands, and those on an unglazed row come to
+nothing. So does a seed, which is still counted among your seeds, but not among those that started.
+
+Coverage and each ring's share are still of the whole wall, and the rings and flags are listed even
+if no glaze is left. The report gains a third line:
+
+    Unglazed: 10.0% of the wall (1,600 of 16,000 pixels)
+
 ## Your kiln's pace
 
 No kiln cools at 9999/h, and crystals grow all the way down. Enter the fastest that yours goes, and

@@ -67,7 +67,27 @@ def the_most_changes_of_pace():
     assert report.count("2250 h  full\n") == report.count("2250 h  slowed by 750 h\n") == 500
 
 
+def many_bands_on_many_rows():
+    lines = ["mug 1 mm across 2000 mm tall", "chance 1000", "tile 1000 grows 2 mm/h"]
+    lines += ["start 1000", "hold 1 h"]
+    lines += [f"unglazed {at / 1000} to 1000 mm up" for at in range(500_000)]
+    lines += [f"unglazed {mm}.5 to {mm}.501 mm up" for mm in range(1000, 2000)]
+    pathlib.Path("bands.plan").write_text("\n".join(lines))
+    report = glaze("bands.plan", "--width", 44, "-o", "bands.ppm")
+    _, size, _, pixels = pathlib.Path("bands.ppm").read_bytes().split(b"\n", 3)
+    assert size == b"44 28008"
+
+    # From the foot up, each row is 2,000,000 / 28,008 micrometers tall.
+    expected = set(range(14004))
+    for low in range(1_000_500, 2_000_000, 1000):
+        expected |= {low * 28008 // 2_000_000, ((low + 1) * 28008 - 1) // 2_000_000}
+    rows = [pixels[at:at + 132] for at in range(0, len(pixels), 132)][::-1]
+    assert {at for at, row in enumerate(rows) if row == b"\xb8\x50\x3c" * 44} == expected
+    assert f"({44 * len(expected):,} of 1,232,352 pixels)" in report.splitlines()[2]
+
+
 svg_holds_the_ppm_and_the_report(EXAMPLES / "cobalt.plan")
 svg_holds_the_ppm_and_the_report(EXAMPLES / "my-kiln.plan")
 the_most_changes_of_pace()
+many_bands_on_many_rows()
 the_most_steps_and_crystals(int(sys.argv[1]) if len(sys.argv) > 1 else 4000)
