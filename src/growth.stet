@@ -163,14 +163,15 @@ fn Race.offer(
 
 // What's true of the owners once the race has been run.
 pub spec fn Race.ends_with(self, owners: [Arrival?]) -> Bool {
-  // No crystal could have come sooner than a pixel's owner, or in time to take a bare pixel, either
-  // by starting there or by growing from the pixel beside it.
+  // No crystal could have come sooner than a pixel's owner, or in time to take a pixel of bare
+  // glaze, either by starting there or by growing from the pixel beside it.
   is_first_come = (every index in 0..@crystals.size { @has_started(owners, index) })
     and every pixel, owner in owners {
       if owner is some(arrival) { @has_spread(owners, pixel, arrival) }
     }
 
-  // Each owner really did get there before the firing ended, and by way of its own pixels.
+  // Each owner really did get there before the firing ended, and by way of its own pixels. None
+  // of those is clay.
   owners.size == @wall.size() and is_first_come and @all_earned(owners, Int.max_value())
 }
 
@@ -191,9 +192,10 @@ spec fn is_no_later(a: Arrival, b: Arrival) -> Bool {
   a.reach < b.reach or (a.reach == b.reach and a.crystal <= b.crystal)
 }
 
-// This arrival is too late for the firing, or the pixel's owner came no later.
+// This arrival is too late for the firing, or is on clay, or the pixel's owner came no later.
 spec fn Race.is_answered(self, owners: [Arrival?], pixel: Int, arrival: Arrival) -> Bool {
   arrival.reach >= @limit
+    or (0 <= pixel < @wall.size() and @is_clay(pixel))
     or (0 <= pixel < owners.size and owners[pixel] is some(owner) and is_no_later(owner, arrival))
 }
 
@@ -225,7 +227,10 @@ spec fn Race.has_spread_to(
 spec fn Race.all_earned(self, owners: [Arrival?], now: Int) -> Bool {
   every pixel, owner in owners {
     if owner is some(arrival) {
-      arrival.reach < @limit and @is_earned(owners, pixel, arrival, now)
+      arrival.reach < @limit
+        and pixel < @wall.size()
+        and not @is_clay(pixel)
+        and @is_earned(owners, pixel, arrival, now)
     }
   }
 }
