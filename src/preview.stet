@@ -1,5 +1,5 @@
 // A plan, carried out. The report and the pictures all read this one result.
-import ./bands { unglazed_rows }
+import ./bands { are_rows_of, unglazed_rows }
 import ./firing { Firing }
 import ./flags { Flag, are_flags_of }
 import ./growth { Arrival, Race, none_outgrows }
@@ -21,8 +21,9 @@ pub type Preview {
   claim are_rings_of(@rings, @firing)
   claim are_flags_of(@flags, @firing)
 
-  // The race is on the plan's mug, from its seeds, and lasts just as long as the firing.
+  // The race is on the plan's mug and bands, from its seeds, and lasts just as long as the firing.
   claim @race.wall.mug == @plan.mug and @race.wall.is_square()
+  claim are_rows_of(@race.unglazed, @race.wall, @plan.bands)
   claim @plan.seeding.accounts_for(@race.crystals, @firing, @race.wall)
   claim @race.limit == @firing.reach()
   claim @race.ends_with(@owners)
