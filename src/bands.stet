@@ -1,5 +1,5 @@
 // The bands of the wall that the potter leaves unglazed, and the picture's rows that they take.
-import ./wall { Micrometers, Wall }
+import ./wall { Micrometers, Pixel, Spot, Wall }
 
 // It goes all around the mug, between these heights above the foot.
 pub data Band { low: Micrometers, high: Micrometers } where low < high
@@ -11,6 +11,11 @@ pub spec fn Band.takes(self, wall: Wall, row: Int) -> Bool {
   bottom = (wall.rows - 1 - row) * wall.mug.tall
   top = bottom + wall.mug.tall
   max(bottom, @low * wall.rows) < min(top, @high * wall.rows)
+}
+
+pub proof fn takes_every_spot_in_it(band: Band, wall: Wall, pixel: Pixel, spot: Spot) {
+  require wall.is_under(pixel, spot)
+  claim if band.low < spot.up < band.high { band.takes(wall, wall.row_of(pixel)) }
 }
 
 // Each row is unglazed just if some band takes it.

@@ -187,6 +187,35 @@ pub proof fn none_outgrows(race: Race, owners: [Arrival?], pixel: Pixel) {
   }
 }
 
+// No crystal comes out beyond the clay: every row from its center to any of its pixels is glazed.
+pub proof fn none_crosses_clay(race: Race, owners: [Arrival?], pixel: Pixel, arrival: Arrival) {
+  require race.ends_with(owners), pixel < owners.size, owners[pixel] == arrival
+  decreases arrival.reach
+  claim race.is_glazed_from_center(pixel, arrival)
+
+  // A crystal that grew into this pixel was beside it earlier, and hadn't crossed any clay then.
+  prove every from, owner in owners {
+    every side: Side {
+      if owner is some(earlier) and race.leads_to(from, earlier, side, pixel, arrival) {
+        race.is_glazed_from_center(pixel, arrival)
+      }
+    }
+  } by {
+    if owner is some(earlier) and race.leads_to(from, earlier, side, pixel, arrival) {
+      none_crosses_clay(race, owners, from, earlier)
+      stays_on_glaze(race, from, earlier, side, pixel, arrival)
+    }
+  }
+}
+
+pub spec fn Race.is_glazed_from_center(self, pixel: Pixel, arrival: Arrival) -> Bool {
+  opaque
+  @crystals.get(arrival.crystal) is some(crystal) and every row, is_clay in @unglazed {
+    (home, away) = (@wall.row_of(crystal.center), @wall.row_of(pixel))
+    if min(home, away) <= row <= max(home, away) { not is_clay }
+  }
+}
+
 // `a` came sooner than `b`, or in a dead heat wasn't listed after it.
 spec fn is_no_later(a: Arrival, b: Arrival) -> Bool {
   a.reach < b.reach or (a.reach == b.reach and a.crystal <= b.crystal)

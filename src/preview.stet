@@ -1,11 +1,11 @@
 // A plan, carried out. The report and the pictures all read this one result.
-import ./bands { are_rows_of, unglazed_rows }
+import ./bands { are_rows_of, takes_every_spot_in_it, unglazed_rows }
 import ./firing { Firing }
 import ./flags { Flag, are_flags_of }
-import ./growth { Arrival, Race, none_outgrows }
+import ./growth { Arrival, Race, none_crosses_clay, none_outgrows }
 import ./plan { Plan }
 import ./rings { Ring, are_rings_of }
-import ./wall { Columns, Pixel, Wall }
+import ./wall { Columns, Pixel, Spot, Wall }
 
 pub type Preview {
   pub readonly plan: Plan,
@@ -67,6 +67,36 @@ pub proof fn no_crystal_is_too_large(preview: Preview, pixel: Pixel) {
   }
 
   none_outgrows(preview.race, preview.owners, pixel)
+}
+
+// There's no crystal on any spot that the potter waxed.
+pub proof fn no_crystal_is_on_wax(preview: Preview, pixel: Pixel, spot: Spot) {
+  require pixel < preview.owners.size, preview.race.wall.is_under(pixel, spot)
+  require any band in preview.plan.bands { band.low < spot.up < band.high }
+  claim preview.owners[pixel] is none
+
+  wall = preview.race.wall
+  prove every band in preview.plan.bands {
+    if band.low < spot.up < band.high { band.takes(wall, wall.row_of(pixel)) }
+  } by {
+    takes_every_spot_in_it(band, wall, pixel, spot)
+  }
+
+  prove wall.row_of(pixel) < wall.rows
+  prove any band in preview.plan.bands { band.takes(wall, wall.row_of(pixel)) }
+  prove preview.race.is_clay(pixel)
+}
+
+// No crystal has grown across a band, however thin.
+pub proof fn no_crystal_crosses_a_band(preview: Preview, pixel: Pixel) {
+  require pixel < preview.owners.size
+  claim if preview.owners[pixel] is some(arrival) {
+    preview.race.is_glazed_from_center(pixel, arrival)
+  }
+
+  if preview.owners[pixel] is some(arrival) {
+    none_crosses_clay(preview.race, preview.owners, pixel, arrival)
+  }
 }
 
 // No stretch of the firing is quicker than the kiln was measured to be anywhere in it, or than its

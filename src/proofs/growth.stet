@@ -101,3 +101,19 @@ proof fn stays_earned(race: Race, before: [Arrival?], after: [Arrival?], now: In
     if owner is some(arrival) { race.is_earned(after, pixel, arrival, later) }
   }
 }
+
+// A step moves by at most one row, so it can't skip an unglazed one.
+proof fn stays_on_glaze(
+  race: Race,
+  from: Pixel,
+  earlier: Arrival,
+  side: Side,
+  pixel: Pixel,
+  arrival: Arrival,
+) {
+  require race.leads_to(from, earlier, side, pixel, arrival), not race.is_clay(pixel)
+  require race.is_glazed_from_center(from, earlier)
+  claim race.is_glazed_from_center(pixel, arrival)
+
+  prove (race.wall.row_of(pixel) - race.wall.row_of(from)).abs() <= 1
+}
