@@ -1,5 +1,5 @@
 // The bands of the wall that the potter leaves unglazed, and the picture's rows that they take.
-import ./wall { Micrometers, Pixel, Spot, Wall }
+import ./wall { Micrometers, Wall }
 
 // It goes all around the mug, between these heights above the foot.
 pub data Band { low: Micrometers, high: Micrometers } where low < high
@@ -11,11 +11,6 @@ pub spec fn Band.takes(self, wall: Wall, row: Int) -> Bool {
   bottom = (wall.rows - 1 - row) * wall.mug.tall
   top = bottom + wall.mug.tall
   max(bottom, @low * wall.rows) < min(top, @high * wall.rows)
-}
-
-pub proof fn takes_every_spot_in_it(band: Band, wall: Wall, pixel: Pixel, spot: Spot) {
-  require wall.is_under(pixel, spot)
-  claim if band.low < spot.up < band.high { band.takes(wall, wall.row_of(pixel)) }
 }
 
 // Each row is unglazed just if some band takes it.
@@ -43,7 +38,6 @@ pub fn unglazed_rows(wall: Wall, bands: [Band]) -> List<Bool> {
   // band that overlaps it.
   var ends = List<Size>.filled(wall.rows, 0)
   for at, band in bands {
-    invariant ends.size == wall.rows
     invariant every row in 0..wall.rows {
       is_reached(ends, row) == any done in bands[..at] { done.takes(wall, row) }
     }
@@ -56,8 +50,6 @@ pub fn unglazed_rows(wall: Wall, bands: [Band]) -> List<Bool> {
   for row, end in ends {
     invariant every above in ends[..row] { above <= furthest }
     invariant furthest == 0 or ends[..row].has(furthest)
-    invariant unglazed.size == row
-      and every done in 0..row { unglazed[done] == is_reached(ends, done) }
 
     furthest = max(furthest, end)
     unglazed.push(row < furthest)

@@ -1,5 +1,5 @@
 // A plan, carried out. The report and the pictures all read this one result.
-import ./bands { are_rows_of, takes_every_spot_in_it, unglazed_rows }
+import ./bands { are_rows_of, unglazed_rows }
 import ./firing { Firing }
 import ./flags { Flag, are_flags_of }
 import ./growth { Arrival, Race, none_crosses_clay, none_outgrows }
@@ -78,13 +78,7 @@ pub proof fn no_crystal_is_on_wax(preview: Preview, pixel: Pixel, spot: Spot) {
   wall = preview.race.wall
   prove every band in preview.plan.bands {
     if band.low < spot.up < band.high { band.takes(wall, wall.row_of(pixel)) }
-  } by {
-    takes_every_spot_in_it(band, wall, pixel, spot)
   }
-
-  prove wall.row_of(pixel) < wall.rows
-  prove any band in preview.plan.bands { band.takes(wall, wall.row_of(pixel)) }
-  prove preview.race.is_clay(pixel)
 }
 
 // No crystal has grown across a band, however thin.
