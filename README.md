@@ -108,19 +108,22 @@ Proved, for every plan once it has been read, and every width and luck that isn'
   own at a tile, and otherwise on the line between its two neighbors, to a micrometer an hour. A
   stretch of the firing is flagged just when it leaves that range, as too cool or too hot, and then
   it adds no growth. Any other stretch after the melt grows by its time times its mean rate.
-- **First come.** No crystal could have reached a pixel sooner than its owner, or reached a bare one
+- **First come.** No crystal could have reached a pixel sooner than its owner, or reached bare glaze
   before the firing ended, by starting there or by growing from a pixel beside it. A dead heat goes
   to the crystal that's listed first. Each owner got there before the firing ended, from its own
   center and through its own pixels. That a fiber is at most 30% late is only tested.
+- **No crystal on the clay.** A row is unglazed just when part of it is inside one of your bands. No
+  crystal has a pixel on such a row, or on the other side of one from its center. That the pictures
+  show those rows as plain clay, and the report's count of them, are only tested.
 - **No outrunning the tiles.** Each pixel of a crystal is nearer to its center than the firing grew
   after that crystal's birth. Turning rows and columns into that distance is only tested. The
   distance is a straight one, even where a crystal bent around a neighbor. The center always gets a
   whole pixel, so if crystals are smaller than that, the coverage is too high: raise `--width`.
-- **Starts.** Each seed is on the pixel under its spot, and starts when growth does. Any other
-  crystal starts in a stretch that grows. That it gets just the growth after its own moment in that
-  stretch is only tested.
-- **The seam.** Only the rim and the foot are edges. Each row's last pixel touches its first. A
-  fiber is measured along the way that it came, even when that's more than halfway around.
+- **Starts.** Each seed is on the pixel under its spot, and if it starts, does so when growth does.
+  Any other crystal starts in a stretch that grows. That it gets just the growth after its own
+  moment in that stretch is only tested.
+- **The seam.** Only the rim, the foot and your bands are edges. Each row's last pixel touches its
+  first. A fiber is measured along the way that it came, even when that's more than halfway around.
 - **Rings.** Every stretch that grows is in a ring, and each ring is one step or one temperature.
   The rings fill a crystal with no gap or overlap. Each one's share counts just the pixels that grew
   in it, and the shares add up to the coverage.
@@ -131,7 +134,8 @@ The proofs end at the owners, the rings, the flags and the counts. They don't sh
 never panics or always finishes, and those about fibers suppose that working out a fiber's time
 doesn't panic.
 
-Checked at run time: the limits on pixels and chance crystals, and that each seed is on the mug.
+Checked at run time: the limits on pixels and chance crystals, and that each seed and each band is
+on the mug.
 
 Only tested:
 - Reading the plan and the options.
@@ -139,7 +143,8 @@ Only tested:
   that a change of pace makes no new ring.
 - The fibers' shapes and times, against a slow model that shares only the petals with the code; and
   that moving the seam changes nothing.
-- How often, where and when chance starts a crystal, and the count of those that got started.
+- How often, where and when chance starts a crystal, that bands don't move its spots, and the count
+  of those that got started.
 - The report's words and figures. Its rings and flags are compared with a kiln that's followed a
   minute at a time, and its last part with one that's followed a degree at a time.
 - The pictures: that they show just the pixels that are counted, each in its own crystal and in the
