@@ -37,6 +37,13 @@ plan begins:
 - The chart has no times on it if all the growth falls between two half hours, as with one
   `tile 1080 grows 9 mm/h`, `start 20`, `melt 1270 at 150/h`, `ramp 1080 at 250/h` and `hold 20 min`.
 
+### A claim that says too little
+README.md called it proved that a chance crystal starts in a stretch that grows. The claim only bounds
+how far growth had got at its start, and that's also met by one that starts before the melt or outside
+the tiles. The program is right. But in a scratch copy where chance ran through the whole firing, the
+claim held in 4,586 generated runs (its proof wasn't found again), and all of seeding.tests passed.
+The first test to fail was "the coverage hardly depends on the picture's size".
+
 ### What was tried
 - 4,000 random plans with bands, kiln lines, melts, rates of 0 and edge values, against a separate
   model in Python. It checked the flags, the times, the outer radius, a ring for each step that grows,
@@ -50,5 +57,6 @@ plan begins:
 - The limits: 40 million pixels (8 s), nearly a million chance crystals (1 s), 500,000 seeds (1 s),
   3,001 tiles with 1,000 ramps (5 s), and the longest firing at the fastest rate.
 - The page in Chromium, with three bands, a tall vase, one tile, no growth, and 40 million pixels.
+- A crystal against a 0.2 mm stripe. Its halo darkens about 1.5 mm of the glaze beyond, as NOTES.md says.
 
 Not tried: any other viewer, and the speed of a crystal's detour around a neighbor.
