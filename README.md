@@ -97,60 +97,61 @@ with none of these notes, or that takes no time, has no row.
 
 ## How far to trust it
 
+A *stretch* here is a hold, or a part of a ramp or melt that keeps one pace and passes no tile's
+temperature.
+
 Proved, for every plan once it has been read, and every width and luck that isn't refused:
-- **The firing is your schedule, at your kiln's pace.** It has each step in order, at that step's
-  temperatures. Each hold has its whole time, and nothing grows until the last `melt` has ended.
+- **The firing is your schedule.** It has each step in order, at that step's temperatures. Each hold
+  has its whole time, and nothing grows until the last `melt` has ended.
 - **No invented paces.** Every degree of a ramp or melt goes at your number or at the pace that you
-  measured for that degree and direction, and at the slower if it has both. No stretch is quicker
-  than either, apart from its time being rounded down to a millisecond. A step at full across an
-  unmeasured degree never gets a preview. That it's refused with its line is only tested.
-- **No invented rates.** There's a rate just from the coolest tile to the hottest. It's the tile's
-  own at a tile, and otherwise on the line between its two neighbors, to a micrometer an hour. A
-  stretch of the firing is flagged just when it leaves that range, as too cool or too hot, and then
-  it adds no growth. Any other stretch after the melt grows by its time times its mean rate.
-- **First come.** No crystal could have reached a pixel sooner than its owner, or reached bare glaze
-  before the firing ended, by starting there or by growing from a pixel beside it. A dead heat goes
-  to the crystal that's listed first. Each owner got there before the firing ended, from its own
-  center and through its own pixels. That a fiber is at most 30% late is only tested.
+  measured for that degree and direction, and at the slower if it has both. Each stretch's time is
+  rounded down to a millisecond.
+- **No invented rates.** A stretch is flagged, as too cool or too hot, just when it's outside your
+  tiles, and then it grows nothing. Any other stretch after the melt grows by its time times its mean
+  rate. The rate is a tile's own, or on the straight line between two, to a micrometer an hour.
+- **First come.** Each crystal pixel belongs to the crystal that reached it first, and glaze stays
+  bare only if none reached it before the firing ended. In a dead heat, seeds win, in the order that
+  you listed them. Each crystal is in one piece, around its center.
 - **No crystal on the clay.** A row is unglazed just when part of it is inside one of your bands. No
-  crystal has a pixel on such a row, or on the other side of one from its center. That the pictures
-  show those rows as plain clay, and the report's count of them, are only tested.
-- **No outrunning the tiles.** Each pixel of a crystal is nearer to its center than the firing grew
-  after that crystal's birth. Turning rows and columns into that distance is only tested. The
-  distance is a straight one, even where a crystal bent around a neighbor. The center always gets a
-  whole pixel, so if crystals are smaller than that, the coverage is too high: raise `--width`.
-- **Starts.** Each seed is on the pixel under its spot, and if it starts, does so when growth does.
-  Any other crystal starts in a stretch that grows. That it gets just the growth after its own
-  moment in that stretch is only tested.
-- **The seam.** Only the rim, the foot and your bands are edges. Each row's last pixel touches its
-  first. A fiber is measured along the way that it came, even when that's more than halfway around.
-- **Rings.** Every stretch that grows is in a ring, and each ring is one step or one temperature.
-  The rings fill a crystal with no gap or overlap. Each one's share counts just the pixels that grew
-  in it, and the shares add up to the coverage.
-- **Your plan is safe.** The picture is only saved once the system has said that its path isn't the
-  plan's.
+  crystal has a pixel on such a row, or grows across one.
+- **No crystal is too large.** In a straight line from its center, none reaches further than your
+  tiles allow for the time since it started. But its center always gets a whole pixel, so if crystals
+  are smaller than that, the coverage is too high: raise `--width`.
+- **Seeds.** Each is on the pixel under its spot, and if it starts, does so when growth does. With
+  `chance 0`, there are no other crystals.
+- **The seam.** Crystals grow across it as between any other two pixels, even more than halfway
+  around the mug.
+- **Rings.** All growth is in a ring, and each ring comes from one step, or from holds at one
+  temperature. The rings have no gap or overlap. Each one's share counts just the pixels that grew in
+  it, and before they're rounded, the shares add up to the coverage.
+- **Your plan is safe.** The picture is only saved once the system has said that it's a different
+  file from the plan.
 
-The proofs end at the owners, the rings, the flags and the counts. They don't show that the program
-never panics or always finishes, and those about fibers suppose that working out a fiber's time
-doesn't panic.
+No proof covers how the report is printed or the pictures are drawn, or shows that the program never
+crashes or always finishes.
 
-Checked at run time: the limits on pixels and chance crystals, and that each seed and each band is
-on the mug.
+Checked on every run: the limits on pixels and chance crystals, that each seed and each band is on
+the mug, and that a step at full has a measured pace all the way.
 
 Only tested:
-- Reading the plan and the options.
+- Reading the plan and the options, and naming the line of a mistake.
 - That the crystals are the same, pixel for pixel, as with each true pace written out as a ramp; and
   that a change of pace makes no new ring.
-- The fibers' shapes and times, against a slow model that shares only the petals with the code; and
-  that moving the seam changes nothing.
-- How often, where and when chance starts a crystal, that bands don't move its spots, and the count
-  of those that got started.
+- How long a crystal takes to reach a pixel, which "First come" and "No crystal is too large" rely
+  on. That means turning pixels into millimeters, and shaping the petals, whose slowest fibers take
+  up to 30% longer than your tiles say. So it isn't proved that crystals are large enough.
+- That moving the seam changes nothing.
+- That chance starts crystals only while they can grow, and so none before the melt or outside your
+  tiles. Also how often and where it does, that each gets just the growth after its start, and that
+  bands don't move its spots.
+- The counts of crystals and of unglazed pixels.
 - The report's words and figures. Its rings and flags are compared with a kiln that's followed a
   minute at a time, and its last part with one that's followed a degree at a time.
 - The pictures: that they show just the pixels that are counted, each in its own crystal and in the
   color of the temperature at which it grew, with lines between rings and grooves between crystals,
-  in the plan's glaze; and the page's ruler and chart, with its thick lines. Finer points of their
-  looks, such as the glaze's streaks and the page's margins, aren't tested.
+  in the plan's glaze; that unglazed rows are plain clay; and the page's ruler and chart, with its
+  thick lines. Finer points of their looks, such as the glaze's streaks and the page's margins,
+  aren't tested.
 - The largest picture, by slow/largest.sh, in about two minutes.
 
 The petals, the colors and `chance` aren't measured from anything. It's a preview of what might
