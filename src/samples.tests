@@ -64,3 +64,18 @@ pub fn sample_preview(
 ) -> Preview {
   Preview.new(plan.parse(two_holds + more_lines), columns, luck)
 }
+
+// The five lines that begin each of the owner's plans for the colors and the warnings.
+pub const two_tiles_and_a_seed = """
+  mug 80 mm across 100 mm tall
+  tile 1000 grows 2 mm/h
+  tile 1100 grows 6 mm/h
+  chance 0
+  seed 100 mm around 50 mm up
+
+  """
+
+// `lines` begin on line 6.
+pub fn owners_preview(lines: Str) -> Preview {
+  Preview.new(plan.parse(two_tiles_and_a_seed + lines), 200, 1)
+}

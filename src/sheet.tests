@@ -1,5 +1,5 @@
 import ./plan
-import ./samples { sample_preview, two_holds }
+import ./samples { owners_preview, sample_preview, two_holds }
 import ./trials { Trial, even_paces }
 
 fn page_for(more_lines: Str) -> Text {
@@ -105,6 +105,19 @@ test "the chart has each ring under its own step, and draws in red just what no 
     expect names[index].ends_with(">{index + 1}")
     expect 0.0 < xs[from] < number(names[index], "x") < xs[to] < inner_width
   }
+}
+
+test "a cold tile that grows nothing doesn't drain the rings' colors, or flatten the chart" {
+  lines = "tile 980 grows 0 mm/h\nstart 1100\nhold 1 h\nramp 1010 at 400/h\nhold 1 h\n"
+  plain = owners_preview(lines)
+  cold = owners_preview(lines + "tile 20 grows 0 mm/h")
+  drawn = chart(cold).text()
+  expect elements(drawn, "polygon") == elements(chart(plain).text(), "polygon")
+  expect number(label(drawn, "end", "980"), "y") - number(label(drawn, "end", "1100"), "y")
+    > chart_height / 2.0
+
+  palette = plain.plan.glaze.palette()
+  expect paint.paint(cold, palette) == paint.paint(plain, palette)
 }
 
 test "a ring's band follows the curve where the pace changes, and the caption explains the mark" {
