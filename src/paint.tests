@@ -2,6 +2,7 @@ import shading { rgb }
 import ./glazes { Glaze }
 import ./plan
 import ./samples { sample_preview }
+import ./sketches { Sketch }
 
 // Only a crystal has any blue in it.
 fn telltale() -> Palette {
@@ -41,6 +42,18 @@ test "a cooler ring is paler, in every glaze" {
   palette = each(Glaze.all).palette()
   expect ring_color(preview, palette, 12_900_000).g
     > ring_color(preview, palette, 5_000_000).g + 0.2
+}
+
+test "a tile outside the growing range never changes the picture of the wall" (sketch: Sketch) {
+  palette = Glaze.cobalt.palette()
+  expect paint(sketch.preview(), palette) == paint(sketch.trimmed().preview(), palette)
+}
+
+test "the colors span the growing range" (sketch: Sketch) {
+  (coolest, hottest) = sketch.growing_range()
+  preview = sketch.preview()
+  expect [coolest, hottest].map(degrees => warmth(preview, F32(degrees)))
+    == if coolest == hottest { [0.5, 0.5] } else { [0.0, 1.0] }
 }
 
 // Crystals grow 4 mm an hour at any temperature, so five rings end at 4, 6, 10, 12 and 16 mm. Both

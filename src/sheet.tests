@@ -1,5 +1,6 @@
 import ./plan
 import ./samples { owners_preview, sample_preview, two_holds }
+import ./sketches { Sketch }
 import ./trials { Trial, even_paces }
 
 fn page_for(more_lines: Str) -> Text {
@@ -118,6 +119,30 @@ test "a cold tile that grows nothing doesn't drain the rings' colors, or flatten
 
   palette = plain.plan.glaze.palette()
   expect paint.paint(cold, palette) == paint.paint(plain, palette)
+}
+
+test "a chart with rings closes in on the growing range, and is pink just where no tile covers" (
+  sketch: Sketch,
+) {
+  preview = sketch.preview()
+  frame = frame_of(preview)
+  drawn = chart(preview).text()
+  tiles = sketch.tiles()
+  covered = (tiles[0].0, tiles[tiles.size - 1].0)
+  (coolest, hottest) = if preview.rings.is_empty() { covered } else { sketch.growing_range() }
+  expect drawn.count("text-anchor=\"end\"") == 2
+  for degrees in [coolest, hottest] {
+    y = number(label(drawn, "end", "{degrees}"), "y") - baseline
+    expect is_near(y, frame.y(degrees)) and 0.0 < y < chart_height
+  }
+
+  if not preview.rings.is_empty() and coolest < hottest {
+    expect frame.y(coolest) - frame.y(hottest) > 0.39 * chart_height
+  }
+
+  white = elements(drawn, "rect")[1]
+  expect is_near(number(white, "y"), frame.y(covered.1))
+  expect is_near(number(white, "y") + number(white, "height"), frame.y(covered.0))
 }
 
 test "a ring's band follows the curve where the pace changes, and the caption explains the mark" {

@@ -1,0 +1,84 @@
+// Generated tiles and schedules, and a model of what the potter should be shown. It's written from
+// the owner's words, and shares no code with the program.
+import ./plan
+import ./preview { Preview }
+
+// Where a sketch can have tiles.
+const places = [20, 980, 1000, 1050, 1100, 1150, 1270]
+
+// A step ends on one of those places or a degree to either side, so that edges and ties are common.
+pub type Stop = Int where 0 <= it < 21
+fn degrees_at(stop: Stop) -> Int { places[stop / 3] + stop % 3 - 1 }
+
+pub type Finding = no_tile | no_growth | slow | fast
+pub type Findings = [Finding; 7] where it.any(finding => finding != :no_tile)
+pub type Minutes = Int where 0 <= it <= 30
+pub type Order = hold(Minutes) | ramp(Stop) | melt(Stop)
+pub type Orders = List<Order> where it.size <= 8
+
+pub data Sketch {
+  findings: Findings,
+  start: Stop,
+  orders: Orders,
+  is_fahrenheit: Bool,
+  is_seeded: Bool,
+  has_slow_kiln: Bool,
+}
+
+// Each tile's temperature and its rate in mm an hour, from the coolest.
+pub fn Sketch.tiles(self) -> List<(Int, Int)> {
+  var tiles = List<(Int, Int)>()
+  for at, finding in @findings {
+    match finding {
+      :no_tile => {}
+      :no_growth => tiles.push((places[at], 0))
+      :slow => tiles.push((places[at], 1))
+      :fast => tiles.push((places[at], 6))
+    }
+  }
+
+  tiles
+}
+
+pub fn Sketch.growing_range(self) -> (Int, Int) {
+  all = @tiles().map(((degrees, _)) => degrees)
+  growing = @tiles().filter(((_, rate)) => rate > 0).map(((degrees, _)) => degrees)
+  if growing.is_empty() { return (all[0], all[all.size - 1]) }
+  (coolest, hottest) = (growing[0], growing[growing.size - 1])
+  (
+    all.filter(degrees => degrees < coolest).max() else coolest,
+    all.filter(degrees => degrees > hottest).min() else hottest,
+  )
+}
+
+// The same sketch, with no tile outside its growing range.
+pub fn Sketch.trimmed(self) -> Sketch {
+  (coolest, hottest) = @growing_range()
+  var findings: [Finding; 7] = @findings
+  for at, degrees in places {
+    if not (coolest <= degrees <= hottest) { findings[at] = :no_tile }
+  }
+
+  Sketch { ..self, findings }
+}
+
+// The steps begin on line 3.
+pub fn Sketch.preview(self) -> Preview {
+  var text = "degrees {if @is_fahrenheit { "F" } else { "C" }}\nstart {degrees_at(@start)}\n"
+  for order in @orders {
+    text.add(match order {
+      :hold(minutes) => "hold {minutes} min\n"
+      :ramp(to) => "ramp {degrees_at(to)} at 700/h\n"
+      :melt(to) => "melt {degrees_at(to)} at 700/h\n"
+    })
+  }
+
+  text.add("hold 0 min\nmug 8 mm across 12 mm tall\n")
+  text.add(if @is_seeded { "chance 100\nseed 5 mm around 6 mm up\n" } else { "chance 0\n" })
+  if @has_slow_kiln {
+    text.add("kiln heats 990 to 1200 at 300/h\nkiln cools 1120 to 1010 at 200/h\n")
+  }
+
+  for (degrees, rate) in @tiles() { text.add("tile {degrees} grows {rate} mm/h\n") }
+  Preview.new(plan.parse(text), 25, 1)
+}
