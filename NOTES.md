@@ -18,7 +18,9 @@ None.
 9. Crystals grow just as if I'd written out each true pace as a ramp of its own.
 10. The report's times and the chart show the same firing that grew the crystals.
 11. No crystal is ever shown on unglazed clay.
-12. A plan with no `unglazed` line gives the same report and picture as it did before there were bands.
+12. A plan with no `unglazed` line gives the same report and picture as it did before there were bands,
+    apart from the colors and the chart, which follow my growing range.
+13. A tile outside my growing range never changes the picture of the wall.
 
 ## Other rules
 The owner has settled these six rules and limits:
@@ -53,6 +55,7 @@ Unglazed bands:
 - Spots that chance picks on the clay still count toward the limit of a million.
 
 The rest:
+- A chart with no rings shows the whole firing, and labels the coolest tile and the hottest.
 - The mug is a cylinder with no handle. Crystals stop at the rim and the foot.
 - A fiber takes up to 30% longer than the measured rate says, and never less. That makes the petals.
 - A crystal that goes all around the mug stops where it meets itself, with no groove there.

@@ -36,6 +36,12 @@ hold or ramp that grows anything leaves a ring, and cooler rings are paler. In t
 is the ring's outer radius on a seeded crystal that meets nothing, and "Line" is its line in the
 plan.
 
+Your *growing range* runs from the coolest tile that grows to the hottest, and on to the next tile at
+each end, if there is one. If no tile grows, it spans them all. The rings' colors span that range, and
+a chart with rings closes in on it. So a tile outside it, such as `tile 20 grows 0 mm/h` beside one of
+0 mm/h at 980, stops the flags on a cold kiln and leaves the wall as it was. The chart is pink only
+where no tile covers.
+
 ## Unglazed bands
 
 If you wax the foot, the lip or a stripe, say where:

@@ -1,8 +1,8 @@
 // The colors of each kind of glaze. They're for looks alone, and have no effect on growth.
 import shading { Rgb, srgb }
 
-// `thin` and `thick` are the bare glaze. The rest are the crystal that grows at the temperature of
-// the coolest tile, halfway, and at that of the hottest.
+// `thin` and `thick` are the bare glaze. The rest are the crystal that grows at the cool end of
+// the growing range, halfway, and at its hot end.
 pub data Palette { thin: Rgb, thick: Rgb, cool: Rgb, warm: Rgb, hot: Rgb }
 
 pub table Glaze | thin: u32 | thick: u32 | cool: u32 | warm: u32 | hot: u32 {
@@ -28,7 +28,7 @@ pub fn clay() -> Rgb { from_hex(0xb8503c) }
 // Colors are mixed as sRGB values. In linear light, the pale rings would wash out the deep ones.
 fn from_hex(hex: u32) -> Rgb { srgb(hex).to_srgb() }
 
-// `warmth` runs from 0 at the coolest tile to 1 at the hottest.
+// `warmth` runs from 0 at the cool end of the growing range to 1 at its hot end.
 pub fn Palette.crystal(self, warmth: F32) -> Rgb {
   if warmth < 0.5 { @cool.mix(@warm, warmth * 2.0) } else { @warm.mix(@hot, warmth * 2.0 - 1.0) }
 }

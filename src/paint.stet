@@ -129,11 +129,11 @@ fn ring_color(preview: Preview, palette: Palette, reach: Size) -> Rgb {
   color.mix(palette.cool, 0.22 * across * across * across).mix(palette.hot * 0.6, 0.4 * line)
 }
 
-// Where a temperature lies among the tiles', from 0 to 1.
+// Where a temperature lies in the growing range, from 0 to 1.
 pub fn warmth(preview: Preview, temperature: F32) -> F32 {
-  tiles = preview.firing.tiles
-  if tiles.hottest() == tiles.coolest() { return 0.5 }
-  (temperature - F32(tiles.coolest())) / F32(tiles.hottest() - tiles.coolest())
+  range = preview.growing_range
+  if range.hottest == range.coolest { return 0.5 }
+  (temperature - F32(range.coolest)) / F32(range.hottest - range.coolest)
 }
 
 // How much light the fibers catch, from about -1 to 1. They shine most where they lie across it.

@@ -122,17 +122,19 @@ test "a pixel shows the temperature at which it grew, or the fine line that begi
   expect lines_seen.size == 4 and late_pixels > 1000
 }
 
-// Reads the thermometer's color for what grew when growth had got this far.
-fn degrees_shown(preview: Preview, mm: F64) -> F64 {
+// Reads the thermometer's color for what grew when growth had got this far. It only reads the
+// hotter half of the growing range, which has to run from 800 to `hottest`.
+fn degrees_shown(preview: Preview, mm: F64, hottest: F64 = 1200.0) -> F64 {
   color = ring_color(preview, thermometer(), (mm * 1e6).to_int() else panic("this is finite"))
-  1000.0 + 200.0 * F64(color.b / (color.r + color.b))
+  middle = (800.0 + hottest) / 2.0
+  middle + (hottest - middle) * F64(color.b / (color.r + color.b))
 }
 
 test "a ramp's colors follow its growth, which is faster at one end" {
   // The rate falls from 8 mm/h to 0 in 4 hours, so the first 12 of the 16 mm grow in the first two.
   text = """
     mug 22.6 mm across 40 mm tall
-    tile 800 grows 0 mm/h
+    tile 800 grows 1 mm/h
     tile 1000 grows 0 mm/h
     tile 1200 grows 8 mm/h
     start 1200
@@ -152,10 +154,11 @@ test "for any tiles and ramps, what grew each minute has that minute's color" (
 ) {
   // The tiles are 50 degrees apart. The mug is tiny, so a ring's line is under 0.04 mm wide.
   var text =
-    "mug 1 mm across 1 mm tall\nchance 0\ntile 800 grows 0 mm/h\nstart {start}\nhold 0 min\n"
+    "mug 1 mm across 1 mm tall\nchance 0\ntile 800 grows 1 mm/h\nstart {start}\nhold 0 min\n"
   for at, rate in rates { text.add("tile {1000 + 50 * at} grows {rate} mm/h\n") }
   for to in targets { text.add("ramp {to} at 60/h\n") }
   preview = Preview.new(plan.parse(text), 200, 1)
+  hottest = F64(min(1050 + 50 * (rates.find_last_where(rate => rate > 0) else -1), 1200))
 
   var degrees: Int = start, mm = 0.0
   for to in targets {
@@ -167,7 +170,7 @@ test "for any tiles and ramps, what grew each minute has that minute's color" (
       rate = rate_between(rates, middle)
       if rate == 0.0 { ring_began = mm }
       if halfway - ring_began > 0.04 {
-        expect (degrees_shown(preview, halfway) - middle).abs() < 0.25
+        expect (degrees_shown(preview, halfway, hottest) - middle).abs() < 0.25
       }
 
       mm += rate / 60.0

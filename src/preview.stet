@@ -5,11 +5,13 @@ import ./flags { Flag, are_flags_of }
 import ./growth { Arrival, Race, none_crosses_clay, none_outgrows }
 import ./plan { Plan }
 import ./rings { Ring, are_rings_of }
+import ./tiles { Range }
 import ./wall { Columns, Pixel, Spot, Wall }
 
 pub type Preview {
   pub readonly plan: Plan,
   pub readonly firing: Firing,
+  pub readonly growing_range: Range,  // Kept, since each crystal pixel's color needs it.
   pub readonly rings: List<Ring>,
   pub readonly flags: List<Flag>,
   pub readonly race: Race,
@@ -17,6 +19,7 @@ pub type Preview {
 }
   // The firing is the plan's, and the rings and flags are the firing's.
   claim @firing.tiles == @plan.tiles
+  claim @growing_range == @plan.tiles.growing_range()
   claim @plan.schedule.is_cut_into(@firing.spans, @plan.schedule.steps.size)
   claim are_rings_of(@rings, @firing)
   claim are_flags_of(@flags, @firing)
@@ -46,6 +49,7 @@ pub fn Preview.new(take plan: Plan, columns: Columns, luck: Int) -> Preview {
 
   owners = race.run()
   Preview {
+    growing_range: plan.tiles.growing_range(),
     plan,
     rings: rings.find_rings(firing),
     flags: flags.find_flags(firing),

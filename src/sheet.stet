@@ -126,12 +126,13 @@ fn frame_of(preview: Preview) -> Frame {
   begins = F64(firing.spans[innermost.first].begins_ms)
   ends = F64(firing.spans[preview.rings[preview.rings.size - 1].last].ends_ms())
   spare_ms = (ends - begins) / 12.0
-  spare_degrees = 10.0 + F64(firing.tiles.hottest() - firing.tiles.coolest()) / 4.0
+  range = preview.growing_range
+  spare_degrees = 10.0 + F64(range.hottest - range.coolest) / 4.0
   Frame {
     left_ms: begins - spare_ms,
     right_ms: ends + spare_ms,
-    bottom: F64(firing.tiles.coolest()) - spare_degrees,
-    top: F64(firing.tiles.hottest()) + spare_degrees,
+    bottom: F64(range.coolest) - spare_degrees,
+    top: F64(range.hottest) + spare_degrees,
   }
 }
 
@@ -140,6 +141,7 @@ fn chart(preview: Preview) -> Html {
   tiles = preview.firing.tiles
   hottest = frame.y(tiles.hottest())
   coolest = frame.y(tiles.coolest())
+  labeled = if preview.rings.is_empty() { tiles.covered_range() } else { preview.growing_range }
   legend = if preview.plan.schedule.kiln.is_unmeasured() {
     ""
   } else {
@@ -153,8 +155,8 @@ fn chart(preview: Preview) -> Html {
     <rect y="{hottest}" width="{inner_width}" height="{coolest - hottest}" fill="#fff"/>
     {ring_bands(preview, frame)}{preview.firing.spans.map(span => stroke(span, frame))}
     </svg>
-    <text x="-6" y="{hottest + 4.0}" text-anchor="end">{tiles.hottest()}</text>
-    <text x="-6" y="{coolest + 4.0}" text-anchor="end">{tiles.coolest()}</text>
+    <text x="-6" y="{frame.y(labeled.hottest) + 4.0}" text-anchor="end">{labeled.hottest}</text>
+    <text x="-6" y="{frame.y(labeled.coolest) + 4.0}" text-anchor="end">{labeled.coolest}</text>
     {time_labels(preview, frame)}
     """
 }

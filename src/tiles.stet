@@ -38,6 +38,21 @@ pub fn Tiles.hottest(self) -> Temperature {
   @all[@all.size - 1].temperature
 }
 
+pub data Range { coolest: Temperature, hottest: Temperature }
+
+pub fn Tiles.covered_range(self) -> Range { Range { coolest: @coolest(), hottest: @hottest() } }
+
+// From the coolest tile that grows to the hottest, and on to the next tile at each end, since the
+// rate only falls to 0 there. If no tile grows, it spans them all.
+pub fn Tiles.growing_range(self) -> Range {
+  first = @all.find_where(tile => tile.rate > 0) else return @covered_range()
+  last = @all.find_last_where(tile => tile.rate > 0) else panic("the first one grows")
+  Range {
+    coolest: @all[max(first - 1, 0)].temperature,
+    hottest: @all[min(last + 1, @all.size - 1)].temperature,
+  }
+}
+
 // Reads the rate off a straight line between the tiles on either side. Returns none beyond the
 // coolest or the hottest tile.
 pub fn Tiles.rate_at(self, temperature: Temperature) -> Rate? {

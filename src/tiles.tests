@@ -20,3 +20,19 @@ test "one tile gives a rate for its own temperature alone" {
 
 expect measured([]) is none
 expect measured([(1000, 1), (1100, 2), (1000, 3)]) is none
+
+// The growing range of tiles at 1000, 1010 and so on, with these rates.
+fn range_of(rates: [Rate]) -> (Int, Int) {
+  tiles = measured(List.filled_by(rates.size, at => (1000 + 10 * at, rates[at])))
+    else panic("these are valid")
+  (tiles.growing_range().coolest, tiles.growing_range().hottest)
+}
+
+test range_of {
+  [5]                => (1000, 1000)
+  [5, 5]             => (1000, 1010)
+  [0, 0, 1, 0, 0]    => (1010, 1030)
+  [0, 0, 5, 0, 0, 5] => (1010, 1050)
+  [5, 0, 0]          => (1000, 1010)
+  [0, 0, 0]          => (1000, 1020)
+}
