@@ -1,5 +1,5 @@
 import ./plan
-import ./samples { Move, Nearby, sample_preview }
+import ./samples { Move, Nearby, owners_preview, sample_preview }
 import ./trials { Followed, Trial, even_paces }
 
 expect [59_999, 60_000, 3_599_000, 5_400_000].map(duration)
@@ -48,6 +48,31 @@ test "a ring that follows several flags names them all" {
 
 test "the warning names the line that first took the kiln above the tiles" {
   expect write(sample_preview("ramp 1270 at 100/h\nhold 1 h")).ends_with("line 11 as `melt`.\n")
+}
+
+test "a forgotten melt is called out even if a tile is as hot as the peak" {
+  report = write(owners_preview("""
+    tile 1270 grows 0 mm/h
+    start 20
+    ramp 1270 at 100/h
+    ramp 1080 at 300/h
+    hold 1 h
+    """))
+  expect report.contains("16.37 mm")
+  expect report.contains(
+    "\n\nLine 8 heats to 1270 °C, which may melt what has grown. If so, write it as `melt`.\n"
+  )
+}
+
+test "a small overshoot doesn't take the warning from the peak" {
+  report = write(owners_preview("""
+    start 1100
+    hold 3 h
+    ramp 1101 at 300/h
+    ramp 1050 at 300/h
+    ramp 1270 at 300/h
+    """))
+  expect report.contains("\nLine 10 heats to 1270 °C,") and report.count("may melt") == 1
 }
 
 // The model below follows the kiln a minute at a time, and shares no code with the firing. These
