@@ -1,5 +1,6 @@
 import ./plan
 import ./samples { Move, Nearby, owners_preview, sample_preview }
+import ./sketches { Sketch }
 import ./trials { Followed, Trial, even_paces }
 
 expect [59_999, 60_000, 3_599_000, 5_400_000].map(duration)
@@ -73,6 +74,16 @@ test "a small overshoot doesn't take the warning from the peak" {
     ramp 1270 at 300/h
     """))
   expect report.contains("\nLine 10 heats to 1270 °C,") and report.count("may melt") == 1
+}
+
+test "each warning appears just when its rule says, after the flags and one blank line" (
+  sketch: Sketch,
+) {
+  // The parts are the summary, the rings, the flags, any warnings, and the kiln's if it's measured.
+  parts = write(sketch.preview()).trim_suffix("\n").split_text("\n\n").map(part => "{part}")
+  warnings = sketch.warnings()
+  expect parts[3..parts.size - if sketch.has_slow_kiln { 1 } else { 0 }]
+    == if warnings.is_empty() { [] } else { [warnings.join("\n")] }
 }
 
 // The model below follows the kiln a minute at a time, and shares no code with the firing. These

@@ -51,6 +51,62 @@ pub fn Sketch.growing_range(self) -> (Int, Int) {
   )
 }
 
+// Whether the rate is known, and above 0.
+fn Sketch.grows_at(self, degrees: F64) -> Bool {
+  (_, below) = @tiles().last_where(((at, _)) => F64(at) <= degrees) else return false
+  (_, above) = @tiles().first_where(((at, _)) => F64(at) >= degrees) else return false
+  below > 0 or above > 0
+}
+
+// One step of the plan. `can_grow` takes no notice of melts.
+data Fired { line: Int, from: Int, to: Int, melts: Bool, can_grow: Bool }
+
+fn Sketch.follow(self) -> List<Fired> {
+  var steps = List<Fired>(), from = degrees_at(@start)
+  for index, order in @orders {
+    (to, can_grow) = match order {
+      :hold(minutes) => (from, minutes > 0 and @grows_at(F64(from)))
+      :ramp(stop) | :melt(stop) => (degrees_at(stop), @grows_between(from, degrees_at(stop)))
+    }
+
+    steps.push(Fired { line: 3 + index, from, to, melts: order is :melt(_), can_grow })
+    from = to
+  }
+
+  steps
+}
+
+fn Sketch.grows_between(self, from: Int, to: Int) -> Bool {
+  for degree in min(from, to)..max(from, to) {
+    if @grows_at(F64(degree) + 0.5) { return true }
+  }
+
+  false
+}
+
+// The report's warnings, in order.
+pub fn Sketch.warnings(self) -> List<Text> {
+  steps = @follow()
+  scale = if @is_fahrenheit { "°F" } else { "°C" }
+  last_melt = steps.find_last_where(step => step.melts)
+  after_melts = steps[(last_melt else -1) + 1..]
+  first_ring = after_melts.find_where(step => step.can_grow) else after_melts.size
+  climbs = after_melts[first_ring..].filter(
+    step => step.from < step.to
+      and @tiles().all(((degrees, rate)) => rate == 0 or degrees < step.to)
+      and not @grows_at(F64(step.to))
+  )
+
+  var warnings = List<Text>()
+  if climbs.max_by(step => (step.to, step.line)) is some(peak) {
+    warnings.push(
+      "Line {peak.line} heats to {peak.to} {scale}, which may melt what has grown. If so, write it as `melt`."
+    )
+  }
+
+  warnings
+}
+
 // The same sketch, with no tile outside its growing range.
 pub fn Sketch.trimmed(self) -> Sketch {
   (coolest, hottest) = @growing_range()
