@@ -19,8 +19,9 @@ None.
 10. The report's times and the chart show the same firing that grew the crystals.
 11. No crystal is ever shown on unglazed clay.
 12. A plan with no `unglazed` line gives the same report and picture as it did before there were bands,
-    apart from the colors and the chart, which follow my growing range.
+    apart from the colors and the chart, which follow my growing range, and the warnings.
 13. A tile outside my growing range never changes the picture of the wall.
+14. Each warning appears just when its rule in README.md says.
 
 ## Other rules
 The owner has settled these six rules and limits:
@@ -67,7 +68,7 @@ The rest:
 - A stretch that grows less than a nanometer counts as no growth. If a ramp grows nothing all the way
   from one tile to the next, as when both rates are 0, it leaves a ring on each side of them.
 - Two holds in a row are one ring. A ring that's too thin, or has no room left, is still reported.
-- If the kiln goes above the tiles after crystals have grown, they're kept, and the report warns.
+- However hot a `ramp` goes after crystals have grown, they're kept, and the report can only warn.
 - The same plan, width and luck give the same picture. With the same mug, `chance` and luck, chance
   picks the same spots for any schedule and width.
 - Only a full wall is reported as 100.0%, and only a bare one as 0.0%.

@@ -42,6 +42,17 @@ a chart with rings closes in on it. So a tile outside it, such as `tile 20 grows
 0 mm/h at 980, stops the flags on a cold kiln and leaves the wall as it was. The chart is pink only
 where no tile covers.
 
+## Warnings
+
+These come after the flags, on the plan's scale, whether or not any crystal started.
+
+    Line 8 heats to 1270 °C, which may melt what has grown. If so, write it as `melt`.
+
+This is for a heating `ramp` that ends after the first ring has begun, hotter than every tile that
+grows, where the rate is 0 or unknown. It names the one that ends hottest, and the last of equals.
+No melting point is guessed. So a harmless overshoot of one degree can get this warning, and a peak
+at which your tiles still give some growth never does, even if it would melt your glaze.
+
 ## Unglazed bands
 
 If you wax the foot, the lip or a stripe, say where:

@@ -282,7 +282,7 @@ test "each unmeasured stretch within the tiles is named, in the order fired" wit
        2  1:45-2:00  10-11  cooler than any tile, down to 1800 °F
        3  2:40-2:50     11  hotter than any tile, up to 2100 °F
 
-    Crystals had grown before flag 3, and may melt then. If so, write line 11 as `melt`.
+    Line 11 heats to 2100 °F, which may melt what has grown. If so, write it as `melt`.
 
     In your kiln, the firing takes at least 2 h 50 min.
     Line       Takes  Pace

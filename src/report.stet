@@ -6,6 +6,7 @@ import ./kiln { Gap }
 import ./plan { Plan, Scale }
 import ./preview { Preview }
 import ./rings { Ring }
+import ./warnings
 
 pub fn write(preview: Preview) -> Text {
   [
@@ -13,7 +14,7 @@ pub fn write(preview: Preview) -> Text {
     ring_table(preview),
     flag_list(preview.firing, preview.plan.scale, preview.flags),
   ].join("\n")
-    + melt_warning(preview)
+    + warning_part(preview)
     + kiln_part(preview)
 }
 
@@ -113,13 +114,16 @@ fn flag_list(firing: Firing, scale: Scale, all_flags: [Flag]) -> Text {
     + unicode.format_table(rows, [:right, :right, :right, :left])
 }
 
-// A climb to the peak that's written as `ramp` grows crystals that a real peak would melt away.
-fn melt_warning(preview: Preview) -> Text {
-  innermost = preview.rings.first() else return ""
-  index = preview.flags.find_where(flag => flag.side == :too_hot and flag.first > innermost.first)
-    else return ""
-  line = preview.firing.spans[preview.flags[index].first].line
-  "\nCrystals had grown before flag {index + 1}, and may melt then. If so, write line {line} as `melt`.\n"
+fn warning_part(preview: Preview) -> Text {
+  scale = preview.plan.scale
+  var part = ""
+  if warnings.unmelted_peak(preview.firing) is some(peak) {
+    part.add(
+      "Line {peak.line} heats to {peak.to} {scale.symbol}, which may melt what has grown. If so, write it as `melt`.\n"
+    )
+  }
+
+  if part.is_empty() { "" } else { "\n{part}" }
 }
 
 // How long the firing really takes, and the steps whose pace is the kiln's or isn't measured.

@@ -29,7 +29,7 @@ test "a firing that grows nothing says so" {
 test "heat beyond the tiles is called out if it comes after growth" {
   expect not write(sample_preview()).contains("may melt")
   expect write(sample_preview("ramp 1270 at 100/h")).ends_with(
-    "\nCrystals had grown before flag 4, and may melt then. If so, write line 11 as `melt`.\n"
+    "\nLine 11 heats to 1270 °C, which may melt what has grown. If so, write it as `melt`.\n"
   )
 }
 
@@ -47,8 +47,9 @@ test "a ring that follows several flags names them all" {
   expect report.contains("cooled from 1200 to 1100 °C in 1 h, after flags 4-5\n")
 }
 
-test "the warning names the line that first took the kiln above the tiles" {
-  expect write(sample_preview("ramp 1270 at 100/h\nhold 1 h")).ends_with("line 11 as `melt`.\n")
+test "the warning names the ramp to the peak, and not a hold there" {
+  expect write(sample_preview("ramp 1270 at 100/h\nhold 1 h"))
+    .contains("\nLine 11 heats to 1270 °C,")
 }
 
 test "a forgotten melt is called out even if a tile is as hot as the peak" {

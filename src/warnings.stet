@@ -1,0 +1,17 @@
+// Finds the likely slips in a schedule, which would make its preview misleading.
+import ./firing { Firing, Span }
+
+// A climb to the peak that's written as `ramp` keeps crystals that a real peak would melt away.
+// This finds the end of the hottest such climb, and the last of equals.
+pub fn unmelted_peak(firing: Firing) -> Span? {
+  hottest_growing = try firing.tiles.all.last_where(tile => tile.rate > 0)
+  var peak: Span? = none
+  for span in firing.spans {
+    if span.to <= span.from or span.to <= hottest_growing.temperature { continue }
+    if span.rates is some((_, rate)) and rate > 0 { continue }
+    if peak is some(earlier) and earlier.to > span.to { continue }
+    if span.reach_after() > 0 { peak = span }
+  }
+
+  peak
+}
