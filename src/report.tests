@@ -77,6 +77,24 @@ test "a small overshoot doesn't take the warning from the peak" {
   expect report.contains("\nLine 10 heats to 1270 °C,") and report.count("may melt") == 1
 }
 
+test "a stray melt that wipes out a hold is named" {
+  report = write(owners_preview("""
+    start 20
+    melt 1270 at 150/h
+    ramp 1080 at 300/h
+    hold 3 h
+    melt 1090 at 300/h
+    hold 1 h
+    """))
+  expect report.contains("5.60 mm")
+  expect report.contains("\n\nLine 10 is a `melt`, so all that grew before it is gone.\n")
+}
+
+test "the tiles aren't blamed when a melt leaves no rings" {
+  expect write(owners_preview("start 1100\nhold 2 h\nmelt 1200 at 100/h"))
+    .contains("\n\nNo rings: nothing grows after the last `melt`.\n\n")
+}
+
 test "each warning appears just when its rule says, after the flags and one blank line" (
   sketch: Sketch,
 ) {
