@@ -105,6 +105,10 @@ test "each warning appears just when its rule says, after the flags and one blan
     == if warnings.is_empty() { [] } else { [warnings.join("\n")] }
 }
 
+test "a firing with no rings is given the right reason" (sketch: Sketch) {
+  expect write(sketch.preview()).lines()[3].strip_prefix("No rings: ") == sketch.why_no_rings()
+}
+
 // The model below follows the kiln a minute at a time, and shares no code with the firing. These
 // tiles are on lines 1 to 3, and the steps begin on line 7.
 const model_plan = """

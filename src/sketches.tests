@@ -84,6 +84,15 @@ fn Sketch.grows_between(self, from: Int, to: Int) -> Bool {
   false
 }
 
+// What the report gives as the reason, if there are no rings.
+pub fn Sketch.why_no_rings(self) -> Str? {
+  steps = @follow()
+  last_melt = steps.find_last_where(step => step.melts)
+  if steps[(last_melt else -1) + 1..].any(step => step.can_grow) { return none }
+  if last_melt is none { return "the tiles give no growth for this schedule." }
+  "nothing grows after the last `melt`."
+}
+
 // The report's warnings, in order.
 pub fn Sketch.warnings(self) -> List<Text> {
   steps = @follow()
@@ -98,6 +107,11 @@ pub fn Sketch.warnings(self) -> List<Text> {
   )
 
   var warnings = List<Text>()
+  if last_melt is some(at)
+      and steps[..at].any(step => not step.melts and step.to <= step.from and step.can_grow) {
+    warnings.push("Line {steps[at].line} is a `melt`, so all that grew before it is gone.")
+  }
+
   if climbs.max_by(step => (step.to, step.line)) is some(peak) {
     warnings.push(
       "Line {peak.line} heats to {peak.to} {scale}, which may melt what has grown. If so, write it as `melt`."
