@@ -19,7 +19,8 @@ None.
 10. The report's times and the chart show the same firing that grew the crystals.
 11. No crystal is ever shown on unglazed clay.
 12. A plan with no `unglazed` line gives the same report and picture as it did before there were bands,
-    apart from the colors and the chart, which follow my growing range, and the warnings.
+    apart from the colors and the chart, which follow my growing range, the warnings, and the
+    reason for no rings.
 13. A tile outside my growing range never changes the picture of the wall.
 14. Each warning appears just when its rule in README.md says.
 
@@ -65,8 +66,9 @@ The rest:
   and then to the crystal that chance started first.
 - Seeds start when growth does, after the last `melt`. Whatever grew before that `melt` is gone.
 - Growth ends with the last step. No cooling is assumed after it.
-- A stretch that grows less than a nanometer counts as no growth. If a ramp grows nothing all the way
-  from one tile to the next, as when both rates are 0, it leaves a ring on each side of them.
+- A stretch that grows less than a nanometer counts as no growth, for the warnings too. If a ramp grows
+  nothing all the way from one tile to the next, as when both rates are 0, it leaves a ring on each
+  side of them.
 - Two holds in a row are one ring. A ring that's too thin, or has no room left, is still reported.
 - However hot a `ramp` goes after crystals have grown, they're kept, and the report can only warn.
 - The same plan, width and luck give the same picture. With the same mug, `chance` and luck, chance

@@ -46,6 +46,11 @@ where no tile covers.
 
 These come after the flags, on the plan's scale, whether or not any crystal started.
 
+    Line 10 is a `melt`, so all that grew before it is gone.
+
+This names the last `melt`, if any hold or cooling `ramp` before it would have grown something. And
+if a plan has a `melt` and no rings, the report says that nothing grows after the last `melt`.
+
     Line 8 heats to 1270 °C, which may melt what has grown. If so, write it as `melt`.
 
 This is for a heating `ramp` that ends after the first ring has begun, hotter than every tile that

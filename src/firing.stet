@@ -30,6 +30,8 @@ pub data Step { line: Int, action: Action }
 pub data Schedule { start: Temperature, steps: List<Step>, kiln: Kiln = Kiln.new() }
   where steps.size <= max_steps
 
+pub fn Schedule.melts(self) -> List<Step> { @steps.filter(step => step.action is :melt(_, _)) }
+
 // A hold, or a part of a ramp that keeps one pace and passes no tile's temperature, so that its
 // rate changes steadily.
 pub data Span {
@@ -112,6 +114,9 @@ pub fn Span.growth(self) -> Size {
 
   @growth_after(@length_ms)
 }
+
+// What the span would grow if no melt came after it.
+pub fn Span.growth_if_molten(self) -> Size { Span { ..self, is_molten: true }.growth() }
 
 pub fn Span.reach_after(self) -> Size { @reach_before + @growth() }
 

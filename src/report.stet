@@ -47,6 +47,10 @@ fn share_of_wall(pixels: Size, size: Size) -> Text {
 
 fn ring_table(preview: Preview) -> Text {
   if preview.rings.is_empty() {
+    if not preview.plan.schedule.melts().is_empty() {
+      return "No rings: nothing grows after the last `melt`.\n"
+    }
+
     return "No rings: the tiles give no growth for this schedule.\n"
   }
 
@@ -117,6 +121,10 @@ fn flag_list(firing: Firing, scale: Scale, all_flags: [Flag]) -> Text {
 fn warning_part(preview: Preview) -> Text {
   scale = preview.plan.scale
   var part = ""
+  if warnings.stray_melt(preview.plan.schedule, preview.firing) is some(melt) {
+    part.add("Line {melt.line} is a `melt`, so all that grew before it is gone.\n")
+  }
+
   if warnings.unmelted_peak(preview.firing) is some(peak) {
     part.add(
       "Line {peak.line} heats to {peak.to} {scale.symbol}, which may melt what has grown. If so, write it as `melt`.\n"

@@ -90,6 +90,13 @@ test "a stray melt that wipes out a hold is named" {
   expect report.contains("\n\nLine 10 is a `melt`, so all that grew before it is gone.\n")
 }
 
+test "a melt only takes away a stretch that would have grown a nanometer" {
+  // At 1 micrometer an hour, that takes 0.06 minutes.
+  (minutes, is_named) = each(("0.059", false), ("0.06", true))
+  lines = "tile 900 grows 0.001 mm/h\nstart 900\nhold {minutes} min\nmelt 900 at full"
+  expect write(owners_preview(lines)).contains("Line 9 is a `melt`") == is_named
+}
+
 test "the tiles aren't blamed when a melt leaves no rings" {
   expect write(owners_preview("start 1100\nhold 2 h\nmelt 1200 at 100/h"))
     .contains("\n\nNo rings: nothing grows after the last `melt`.\n\n")

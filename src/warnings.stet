@@ -1,5 +1,5 @@
 // Finds the likely slips in a schedule, which would make its preview misleading.
-import ./firing { Firing, Span }
+import ./firing { Firing, Schedule, Span, Step }
 
 // A climb to the peak that's written as `ramp` keeps crystals that a real peak would melt away.
 // This finds the end of the hottest such climb, and the last of equals.
@@ -14,4 +14,18 @@ pub fn unmelted_peak(firing: Firing) -> Span? {
   }
 
   peak
+}
+
+// The last melt, if it takes away what a hold or a cooling ramp would have grown. The climb to the
+// peak passes the tiles in any firing, so what that would grow is no sign of a slip.
+pub fn stray_melt(schedule: Schedule, firing: Firing) -> Step? {
+  melts = schedule.melts()
+  melt_lines = Set.of(melts.map(melt => melt.line))
+  is_stray = firing.spans.any(
+    span => not span.is_molten
+      and span.to <= span.from
+      and not melt_lines.has(span.line)
+      and span.growth_if_molten() > 0
+  )
+  if is_stray { melts.last() } else { none }
 }
