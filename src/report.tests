@@ -102,6 +102,17 @@ test "the tiles aren't blamed when a melt leaves no rings" {
     .contains("\n\nNo rings: nothing grows after the last `melt`.\n\n")
 }
 
+test "a schedule that ends hot is called out, until it's cooled" {
+  hot = write(owners_preview("start 1100\nhold 2 h"))
+  expect hot.contains("12.00 mm")
+    and hot.ends_with(
+      "\n\nThe schedule ends at 1100 °C, and crystals may grow as the kiln cools. Add a `ramp` down to see that.\n"
+    )
+
+  cooled = write(owners_preview("start 1100\nhold 2 h\nramp 1000 at 100/h"))
+  expect cooled.contains("16.00 mm") and not cooled.contains("The schedule ends")
+}
+
 test "each warning appears just when its rule says, after the flags and one blank line" (
   sketch: Sketch,
 ) {
