@@ -123,6 +123,17 @@ test "each warning appears just when its rule says, after the flags and one blan
     == if warnings.is_empty() { [] } else { [warnings.join("\n")] }
 }
 
+test "the report says that the schedule ends hot just when cooling would grow more" (
+  sketch: Sketch,
+) {
+  // A lone tile gives no rates for a ramp to grow at.
+  if sketch.tiles().size == 1 { return }
+  as_written = sketch.preview()
+  cooled = sketch.preview("ramp 0 at 100/h")
+  expect write(as_written).contains("The schedule ends at")
+    == (cooled.firing.reach() > as_written.firing.reach())
+}
+
 test "a firing with no rings is given the right reason" (sketch: Sketch) {
   expect write(sketch.preview()).lines()[3].strip_prefix("No rings: ") == sketch.why_no_rings()
 }

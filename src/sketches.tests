@@ -118,6 +118,13 @@ pub fn Sketch.warnings(self) -> List<Text> {
     )
   }
 
+  end = steps.last()?.to else degrees_at(@start)
+  if @tiles().any(((_, rate)) => rate > 0) and end > @growing_range().0 {
+    warnings.push(
+      "The schedule ends at {end} {scale}, and crystals may grow as the kiln cools. Add a `ramp` down to see that."
+    )
+  }
+
   warnings
 }
 
@@ -132,8 +139,8 @@ pub fn Sketch.trimmed(self) -> Sketch {
   Sketch { ..self, findings }
 }
 
-// The steps begin on line 3.
-pub fn Sketch.preview(self) -> Preview {
+// The steps begin on line 3. A plan needs one, so `last_step` follows the sketch's own.
+pub fn Sketch.preview(self, last_step: Str = "hold 0 min") -> Preview {
   var text = "degrees {if @is_fahrenheit { "F" } else { "C" }}\nstart {degrees_at(@start)}\n"
   for order in @orders {
     text.add(match order {
@@ -143,7 +150,7 @@ pub fn Sketch.preview(self) -> Preview {
     })
   }
 
-  text.add("hold 0 min\nmug 8 mm across 12 mm tall\n")
+  text.add("{last_step}\nmug 8 mm across 12 mm tall\n")
   text.add(if @is_seeded { "chance 100\nseed 5 mm around 6 mm up\n" } else { "chance 0\n" })
   if @has_slow_kiln {
     text.add("kiln heats 990 to 1200 at 300/h\nkiln cools 1120 to 1010 at 200/h\n")
