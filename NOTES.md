@@ -65,7 +65,7 @@ The rest:
 - A crystal can't start on a pixel that's taken. A dead heat goes to the seed that's listed first,
   and then to the crystal that chance started first.
 - Seeds start when growth does, after the last `melt`. Whatever grew before that `melt` is gone.
-- Growth ends with the last step. No cooling is assumed after it.
+- Growth ends with the last step. No cooling is assumed after it, and the report can only warn.
 - A stretch that grows less than a nanometer counts as no growth, for the warnings too. If a ramp grows
   nothing all the way from one tile to the next, as when both rates are 0, it leaves a ring on each
   side of them.

@@ -44,7 +44,7 @@ where no tile covers.
 
 ## Warnings
 
-These come after the flags, on the plan's scale, whether or not any crystal started.
+These come after the flags, in this order, on the plan's scale, whether or not any crystal started.
 
     Line 10 is a `melt`, so all that grew before it is gone.
 
@@ -57,6 +57,11 @@ This is for a heating `ramp` that ends after the first ring has begun, hotter th
 grows, where the rate is 0 or unknown. It names the one that ends hottest, and the last of equals.
 No melting point is guessed. So a harmless overshoot of one degree can get this warning, and a peak
 at which your tiles still give some growth never does, even if it would melt your glaze.
+
+    The schedule ends at 1100 °C, and crystals may grow as the kiln cools. Add a `ramp` down to see that.
+
+Growth ends with your last step. You get this if any tile grows, and the schedule ends hotter than
+the cool end of your growing range.
 
 ## Unglazed bands
 

@@ -32,6 +32,16 @@ pub data Schedule { start: Temperature, steps: List<Step>, kiln: Kiln = Kiln.new
 
 pub fn Schedule.melts(self) -> List<Step> { @steps.filter(step => step.action is :melt(_, _)) }
 
+// The temperature after the last step.
+pub fn Schedule.end(self) -> Temperature {
+  var temperature = @start
+  for step in @steps {
+    if step.action is :ramp(to, _) | :melt(to, _) { temperature = to }
+  }
+
+  temperature
+}
+
 // A hold, or a part of a ramp that keeps one pace and passes no tile's temperature, so that its
 // rate changes steadily.
 pub data Span {

@@ -283,6 +283,7 @@ test "each unmeasured stretch within the tiles is named, in the order fired" wit
        3  2:40-2:50     11  hotter than any tile, up to 2100 °F
 
     Line 11 heats to 2100 °F, which may melt what has grown. If so, write it as `melt`.
+    The schedule ends at 2100 °F, and crystals may grow as the kiln cools. Add a `ramp` down to see that.
 
     In your kiln, the firing takes at least 2 h 50 min.
     Line       Takes  Pace
@@ -309,6 +310,8 @@ test "with no kiln line, a ramp goes as programmed and the report has no more pa
        2  6.04 mm     0.4%     9  held at 1020 °C for 2 h
 
     The whole firing stays within your tiles' 1000 to 1100 °C.
+
+    The schedule ends at 1020 °C, and crystals may grow as the kiln cools. Add a `ramp` down to see that.
 
     """
   expect_result(text, CommandResult { stdout })
@@ -370,6 +373,8 @@ test "a waxed foot is reported on a third line" with scenarios {
 
     The whole firing stays within your tiles' 1000 to 1100 °C.
 
+    The schedule ends at 1100 °C, and crystals may grow as the kiln cools. Add a `ramp` down to see that.
+
     """
   expect_result(text, CommandResult { stdout })
 }
@@ -424,6 +429,8 @@ test "bands that overlap are counted once" with scenarios {
 
     The whole firing stays within your tiles' 1000 to 1100 °C.
 
+    The schedule ends at 1100 °C, and crystals may grow as the kiln cools. Add a `ramp` down to see that.
+
     """
   expect_result(text, CommandResult { stdout })
 }
@@ -450,6 +457,8 @@ test "a thin band takes a whole row, and a seed on that row doesn't start" with 
 
     The whole firing stays within your tiles' 1000 to 1100 °C.
 
+    The schedule ends at 1100 °C, and crystals may grow as the kiln cools. Add a `ramp` down to see that.
+
     """
   expect_result(text, CommandResult { stdout })
 }
@@ -475,6 +484,8 @@ test "with no glaze left, the rings are still listed" with scenarios {
        1  12.00 mm     0.0%     9  held at 1100 °C for 2 h
 
     The whole firing stays within your tiles' 1000 to 1100 °C.
+
+    The schedule ends at 1100 °C, and crystals may grow as the kiln cools. Add a `ramp` down to see that.
 
     """
   expect_result(text, CommandResult { stdout })

@@ -131,6 +131,12 @@ fn warning_part(preview: Preview) -> Text {
     )
   }
 
+  if warnings.hot_end(preview.plan.schedule, preview.plan.tiles) is some(end) {
+    part.add(
+      "The schedule ends at {end} {scale.symbol}, and crystals may grow as the kiln cools. Add a `ramp` down to see that.\n"
+    )
+  }
+
   if part.is_empty() { "" } else { "\n{part}" }
 }
 

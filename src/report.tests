@@ -28,9 +28,12 @@ test "a firing that grows nothing says so" {
 
 test "heat beyond the tiles is called out if it comes after growth" {
   expect not write(sample_preview()).contains("may melt")
-  expect write(sample_preview("ramp 1270 at 100/h")).ends_with(
-    "\nLine 11 heats to 1270 °C, which may melt what has grown. If so, write it as `melt`.\n"
-  )
+  expect write(sample_preview("ramp 1270 at 100/h")).ends_with("""
+
+    Line 11 heats to 1270 °C, which may melt what has grown. If so, write it as `melt`.
+    The schedule ends at 1270 °C, and crystals may grow as the kiln cools. Add a `ramp` down to see that.
+
+    """)
 }
 
 test "a ring that follows several flags names them all" {

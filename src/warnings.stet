@@ -1,5 +1,6 @@
 // Finds the likely slips in a schedule, which would make its preview misleading.
 import ./firing { Firing, Schedule, Span, Step }
+import ./tiles { Temperature, Tiles }
 
 // A climb to the peak that's written as `ramp` keeps crystals that a real peak would melt away.
 // This finds the end of the hottest such climb, and the last of equals.
@@ -28,4 +29,14 @@ pub fn stray_melt(schedule: Schedule, firing: Firing) -> Step? {
       and span.growth_if_molten() > 0
   )
   if is_stray { melts.last() } else { none }
+}
+
+// The temperature that the schedule ends at, if the kiln would go on growing crystals as it cooled.
+pub fn hot_end(schedule: Schedule, tiles: Tiles) -> Temperature? {
+  end = schedule.end()
+  if tiles.all.any(tile => tile.rate > 0) and end > tiles.growing_range().coolest {
+    end
+  } else {
+    none
+  }
 }
