@@ -116,6 +116,10 @@ test "a schedule that ends hot is called out, until it's cooled" {
   expect cooled.contains("16.00 mm") and not cooled.contains("The schedule ends")
 }
 
+test "a cold kiln that takes no time isn't called within the tiles" {
+  expect write(owners_preview("start 20\nhold 0 min")).ends_with("\n\nThe firing takes no time.\n")
+}
+
 test "each warning appears just when its rule says, after the flags and one blank line" (
   sketch: Sketch,
 ) {
