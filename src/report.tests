@@ -141,6 +141,13 @@ test "the report says that the schedule ends hot just when cooling would grow mo
     == (cooled.firing.reach() > as_written.firing.reach())
 }
 
+test "a firing is never called within the tiles if the kiln is ever outside them" (sketch: Sketch) {
+  tiles = sketch.tiles()
+  if write(sketch.preview()).contains("stays within") {
+    expect sketch.temperatures().all(degrees => tiles[0].0 <= degrees <= tiles[tiles.size - 1].0)
+  }
+}
+
 test "a firing with no rings is given the right reason" (sketch: Sketch) {
   expect write(sketch.preview()).lines()[3].strip_prefix("No rings: ") == sketch.why_no_rings()
 }
@@ -280,7 +287,9 @@ test "each stretch outside the tiles is reported with its time, its lines and it
 
   report = report_of(start, moves)
   expect report.contains(
-    if expected.is_empty() {
+    if minutes_of(start, moves).is_empty() {
+      "\nThe firing takes no time.\n"
+    } else if expected.is_empty() {
       "stays within your tiles' 1000 to 1140 °C.\n"
     } else {
       "Your tiles cover 1000 to 1140 °C. Growth outside that is unknown, and none is drawn.\n"

@@ -76,6 +76,9 @@ fn Sketch.follow(self) -> List<Fired> {
   steps
 }
 
+// The kiln's temperature at the start, and after each step.
+pub fn Sketch.temperatures(self) -> List<Int> { [degrees_at(@start)] + @follow().map(step => step.to) }
+
 fn Sketch.grows_between(self, from: Int, to: Int) -> Bool {
   for degree in min(from, to)..max(from, to) {
     if @grows_at(F64(degree) + 0.5) { return true }
@@ -118,7 +121,7 @@ pub fn Sketch.warnings(self) -> List<Text> {
     )
   }
 
-  end = steps.last()?.to else degrees_at(@start)
+  end = @temperatures()[steps.size]
   if @tiles().any(((_, rate)) => rate > 0) and end > @growing_range().0 {
     warnings.push(
       "The schedule ends at {end} {scale}, and crystals may grow as the kiln cools. Add a `ramp` down to see that."
