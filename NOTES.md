@@ -19,8 +19,7 @@ None.
 10. The report's times and the chart show the same firing that grew the crystals.
 11. No crystal is ever shown on unglazed clay.
 12. A plan with no `unglazed` line gives the same report and picture as it did before there were bands,
-    apart from the colors and the chart, which follow my growing range, the warnings, and the
-    reason for no rings.
+    apart from the colors, the chart's scale, the warnings, and the lines for no rings and no time.
 13. A tile outside my growing range never changes the picture of the wall.
 14. Each warning appears just when its rule in README.md says.
 
@@ -57,6 +56,8 @@ Unglazed bands:
 - Spots that chance picks on the clay still count toward the limit of a million.
 
 The rest:
+- A firing that takes no time has no flags, at any temperature, and the report says "The firing takes
+  no time." It can still end hot, and be warned of that.
 - A chart with no rings shows the whole firing, and labels the coolest tile and the hottest.
 - The mug is a cylinder with no handle. Crystals stop at the rim and the foot.
 - A fiber takes up to 30% longer than the measured rate says, and never less. That makes the petals.

@@ -92,6 +92,7 @@ fn cause(firing: Firing, scale: Scale, ring: Ring) -> Text {
 }
 
 fn flag_list(firing: Firing, scale: Scale, all_flags: [Flag]) -> Text {
+  if firing.length_ms() == 0 { return "The firing takes no time.\n" }
   range = "{firing.tiles.coolest()} to {firing.tiles.hottest()} {scale.symbol}"
   if all_flags.is_empty() {
     return "The whole firing stays within your tiles' {range}.\n"

@@ -77,7 +77,9 @@ fn Sketch.follow(self) -> List<Fired> {
 }
 
 // The kiln's temperature at the start, and after each step.
-pub fn Sketch.temperatures(self) -> List<Int> { [degrees_at(@start)] + @follow().map(step => step.to) }
+pub fn Sketch.temperatures(self) -> List<Int> {
+  [degrees_at(@start)] + @follow().map(step => step.to)
+}
 
 fn Sketch.grows_between(self, from: Int, to: Int) -> Bool {
   for degree in min(from, to)..max(from, to) {
