@@ -151,6 +151,10 @@ Proved, for every plan once it has been read, and every width and luck that isn'
 - **Rings.** All growth is in a ring, and each ring comes from one step, or from holds at one
   temperature. The rings have no gap or overlap. Each one's share counts just the pixels that grew in
   it, and before they're rounded, the shares add up to the coverage.
+- **The growing range** is just as it's described above, and no temperature outside it has any growth.
+- **Two of the warnings.** If any tile grows, the climb that's found to warn of melting is the hottest
+  that may melt what has grown, and the last of equals, and one is found if there is any. If the end of
+  your schedule isn't found to be hot, no cooler temperature has any growth. Printing them is only tested.
 - **Your plan is safe.** The picture is only saved once the system has said that it's a different
   file from the plan.
 
@@ -174,6 +178,10 @@ Only tested:
 - The counts of crystals and of unglazed pixels.
 - The report's words and figures. Its rings and flags are compared with a kiln that's followed a
   minute at a time, and its last part with one that's followed a degree at a time.
+- That each warning is printed just when its rule says, with the right line and temperature, and the
+  reason for no rings. These are compared with a model of the rules, on generated tiles and schedules.
+- That the colors and the chart span your growing range, and that a tile outside it never changes the
+  picture of the wall.
 - The pictures: that they show just the pixels that are counted, each in its own crystal and in the
   color of the temperature at which it grew, with lines between rings and grooves between crystals,
   in the plan's glaze; that unglazed rows are plain clay; and the page's ruler and chart, with its

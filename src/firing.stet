@@ -34,8 +34,12 @@ pub fn Schedule.melts(self) -> List<Step> { @steps.filter(step => step.action is
 
 // The temperature after the last step.
 pub fn Schedule.end(self) -> Temperature {
+  claim result == @temperature_after(@steps.size)
+
   var temperature = @start
-  for step in @steps {
+  for index, step in @steps {
+    invariant temperature == @temperature_after(index)
+
     if step.action is :ramp(to, _) | :melt(to, _) { temperature = to }
   }
 

@@ -45,12 +45,38 @@ pub fn Tiles.covered_range(self) -> Range { Range { coolest: @coolest(), hottest
 // From the coolest tile that grows to the hottest, and on to the next tile at each end, since the
 // rate only falls to 0 there. If no tile grows, it spans them all.
 pub fn Tiles.growing_range(self) -> Range {
+  claim any tile in @all { tile.temperature == result.coolest }
+  claim any tile in @all { tile.temperature == result.hottest }
+  claim every at, tile in @all {
+    result.has(tile.temperature) == (not @any_grows() or is_near_growth(@all, at))
+  }
+
+  // Nothing grows outside it, where it would have no color and be off the chart.
+  claim every temperature: Temperature {
+    if @grows_at(temperature) { result.has(temperature) }
+  }
+
   first = @all.find_where(tile => tile.rate > 0) else return @covered_range()
   last = @all.find_last_where(tile => tile.rate > 0) else panic("the first one grows")
   Range {
     coolest: @all[max(first - 1, 0)].temperature,
     hottest: @all[min(last + 1, @all.size - 1)].temperature,
   }
+}
+
+spec fn Range.has(self, temperature: Int) -> Bool { @coolest <= temperature <= @hottest }
+
+// The tile is at most one below a tile that grows, and at most one above one.
+spec fn is_near_growth(tiles: [Tile], at: Int) -> Bool {
+  (any i, tile in tiles { tile.rate > 0 and i <= at + 1 })
+    and any i, tile in tiles { tile.rate > 0 and i >= at - 1 }
+}
+
+pub fn Tiles.any_grows(self) -> Bool { @all.any(tile => tile.rate > 0) }
+
+// The rate is known, and above 0.
+pub spec fn Tiles.grows_at(self, temperature: Temperature) -> Bool {
+  @rate_at(temperature) is some(rate) and rate > 0
 }
 
 // Reads the rate off a straight line between the tiles on either side. Returns none beyond the

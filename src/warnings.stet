@@ -5,6 +5,12 @@ import ./tiles { Temperature, Tiles }
 // A climb to the peak that's written as `ramp` keeps crystals that a real peak would melt away.
 // This finds the end of the hottest such climb, and the last of equals.
 pub fn unmelted_peak(firing: Firing) -> Span? {
+  claim match result {
+    none => not firing.tiles.any_grows()
+      or every span in firing.spans { not may_melt(span, firing.tiles) }
+    some(peak) => is_hottest_to_melt(peak, firing.spans, firing.tiles)
+  }
+
   hottest_growing = try firing.tiles.all.last_where(tile => tile.rate > 0)
   var peak: Span? = none
   for span in firing.spans {
@@ -15,6 +21,25 @@ pub fn unmelted_peak(firing: Firing) -> Span? {
   }
 
   peak
+}
+
+// The span heats, and ends after growth has begun, hotter than every tile that grows, where the
+// rate is 0 or unknown.
+spec fn may_melt(span: Span, tiles: Tiles) -> Bool {
+  span.from < span.to
+    and span.reach_before + span.growth() > 0
+    and (every tile in tiles.all {
+      if tile.rate > 0 { tile.temperature < span.to }
+    })
+    and not tiles.grows_at(span.to)
+}
+
+spec fn is_hottest_to_melt(peak: Span, spans: [Span], tiles: Tiles) -> Bool {
+  may_melt(peak, tiles) and any at, span in spans {
+    span == peak and every i, other in spans {
+      if may_melt(other, tiles) { other.to < peak.to or other.to == peak.to and i <= at }
+    }
+  }
 }
 
 // The last melt, if it takes away what a hold or a cooling ramp would have grown. The climb to the
@@ -33,10 +58,13 @@ pub fn stray_melt(schedule: Schedule, firing: Firing) -> Step? {
 
 // The temperature that the schedule ends at, if the kiln would go on growing crystals as it cooled.
 pub fn hot_end(schedule: Schedule, tiles: Tiles) -> Temperature? {
-  end = schedule.end()
-  if tiles.all.any(tile => tile.rate > 0) and end > tiles.growing_range().coolest {
-    end
-  } else {
-    none
+  // With no warning, the kiln can cool all the way and grow nothing more.
+  claim if result is none {
+    every cooler: Temperature {
+      if cooler < schedule.end() { not tiles.grows_at(cooler) }
+    }
   }
+
+  end = schedule.end()
+  if tiles.any_grows() and end > tiles.growing_range().coolest { end } else { none }
 }
