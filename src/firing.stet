@@ -37,9 +37,7 @@ pub fn Schedule.end(self) -> Temperature {
   claim result == @temperature_after(@steps.size)
 
   var temperature = @start
-  for index, step in @steps {
-    invariant temperature == @temperature_after(index)
-
+  for step in @steps {
     if step.action is :ramp(to, _) | :melt(to, _) { temperature = to }
   }
 
