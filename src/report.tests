@@ -133,12 +133,30 @@ test "each warning appears just when its rule says, after the flags and one blan
 test "the report says that the schedule ends hot just when cooling would grow more" (
   sketch: Sketch,
 ) {
-  // A lone tile gives no rates for a ramp to grow at.
-  if sketch.tiles().size == 1 { return }
   as_written = sketch.preview()
-  cooled = sketch.preview("ramp 0 at 100/h")
-  expect write(as_written).contains("The schedule ends at")
-    == (cooled.firing.reach() > as_written.firing.reach())
+  is_warned = write(as_written).contains("The schedule ends at")
+  if sketch.preview("ramp 0 at 100/h").firing.reach() > as_written.firing.reach() {
+    expect is_warned
+  } else if is_warned {
+    // A lone tile gives no rates for a ramp to grow at, and the rate at 21 can round to 0.
+    expect sketch.tiles().size == 1 or sketch.temperatures().last() == 21
+  }
+}
+
+test "where the rate rounds to 0, a melt takes nothing away, but the schedule still ends hot" {
+  text = """
+    mug 8 mm across 12 mm tall
+    tile 20 grows 0 mm/h
+    tile 1050 grows 1 mm/h
+    start 21
+    hold 1 h
+    melt 21 at full
+    ramp 20 at 100/h
+    ramp 21 at 100/h
+    """
+  report = write(Preview.new(plan.parse(text), 8, 1))
+  expect report.contains("No rings: nothing grows after the last `melt`.")
+  expect report.contains("1050 °C.\n\nThe schedule ends at 21 °C,")
 }
 
 test "a firing is never called within the tiles if the kiln is ever outside them" (sketch: Sketch) {

@@ -51,12 +51,15 @@ pub fn Sketch.growing_range(self) -> (Int, Int) {
   )
 }
 
-// Whether the rate is known, and above 0.
-fn Sketch.grows_at(self, degrees: F64) -> Bool {
-  (_, below) = @tiles().last_where(((at, _)) => F64(at) <= degrees) else return false
-  (_, above) = @tiles().first_where(((at, _)) => F64(at) >= degrees) else return false
-  below > 0 or above > 0
+// The rate in whole micrometers an hour, rounded toward the cooler tile's, if it's known.
+fn Sketch.rate_at(self, degrees: Int) -> Int? {
+  (cooler, below) = try @tiles().last_where(((at, _)) => at <= degrees)
+  (hotter, above) = try @tiles().first_where(((at, _)) => at >= degrees)
+  if cooler == hotter { return 1000 * below }
+  1000 * below + 1000 * (above - below) * (degrees - cooler) / (hotter - cooler)
 }
+
+fn Sketch.grows_at(self, degrees: Int) -> Bool { @rate_at(degrees) is some(rate) and rate > 0 }
 
 // One step of the plan. `can_grow` takes no notice of melts.
 data Fired { line: Int, from: Int, to: Int, melts: Bool, can_grow: Bool }
@@ -65,7 +68,7 @@ fn Sketch.follow(self) -> List<Fired> {
   var steps = List<Fired>(), from = degrees_at(@start)
   for index, order in @orders {
     (to, can_grow) = match order {
-      :hold(minutes) => (from, minutes > 0 and @grows_at(F64(from)))
+      :hold(minutes) => (from, minutes > 0 and @grows_at(from))
       :ramp(stop) | :melt(stop) => (degrees_at(stop), @grows_between(from, degrees_at(stop)))
     }
 
@@ -81,12 +84,21 @@ pub fn Sketch.temperatures(self) -> List<Int> {
   [degrees_at(@start)] + @follow().map(step => step.to)
 }
 
+// Whether any degree of the way grows a nanometer.
 fn Sketch.grows_between(self, from: Int, to: Int) -> Bool {
   for degree in min(from, to)..max(from, to) {
-    if @grows_at(F64(degree) + 0.5) { return true }
+    (some(first), some(last)) = (@rate_at(degree), @rate_at(degree + 1)) else continue
+    if 1000 * (first + last) >= 2 * @pace(degree, from < to) { return true }
   }
 
   false
+}
+
+// In degrees an hour, between `degree` and the next.
+fn Sketch.pace(self, degree: Int, heats: Bool) -> Int {
+  if @has_slow_kiln and heats and 990 <= degree < 1200 { return 300 }
+  if @has_slow_kiln and not heats and 1010 <= degree < 1120 { return 200 }
+  700
 }
 
 // What the report gives as the reason, if there are no rings.
@@ -108,7 +120,7 @@ pub fn Sketch.warnings(self) -> List<Text> {
   climbs = after_melts[first_ring..].filter(
     step => step.from < step.to
       and @tiles().all(((degrees, rate)) => rate == 0 or degrees < step.to)
-      and not @grows_at(F64(step.to))
+      and not @grows_at(step.to)
   )
 
   var warnings = List<Text>()
