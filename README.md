@@ -152,9 +152,10 @@ Proved, for every plan once it has been read, and every width and luck that isn'
   temperature. The rings have no gap or overlap. Each one's share counts just the pixels that grew in
   it, and before they're rounded, the shares add up to the coverage.
 - **The growing range** is just as it's described above, and no temperature outside it has any growth.
-- **Two of the warnings.** If any tile grows, the climb that's found to warn of melting is the hottest
-  that may melt what has grown, and the last of equals, and one is found if there is any. If the end of
-  your schedule isn't found to be hot, no cooler temperature has any growth. Printing them is only tested.
+- **The peak.** If any tile grows, the hottest climb that may melt what has grown is found, and the
+  last of equals. No other is. Printing its warning is only tested.
+- **A hot end.** If there's any growth at a temperature below your schedule's last, it's found to end
+  hot. Printing that warning, and never giving it needlessly, are only tested.
 - **Your plan is safe.** The picture is only saved once the system has said that it's a different
   file from the plan.
 
