@@ -1,6 +1,4 @@
-import ./plan
-import ./samples { Move, Nearby, fire, fire_moves, hours }
-import ./tiles { Tile }
+import ./samples { Move, Nearby, fire, fire_moves, firing_of, hours, tiles_of }
 
 expect fire(1100, [hours(2)]).reach() == 10 * nm_per_mm
 expect fire(1100, []).reach() == 0
@@ -14,12 +12,7 @@ test "a ramp grows at the mean of the rates that it passes" {
 
 // A ramp of 100 hours, between tiles with these rates in micrometers an hour.
 fn slow_ramp(first: Rate, last: Rate) -> Span {
-  tiles = Tiles.of([
-    Tile { temperature: 1000, rate: first },
-    Tile { temperature: 1100, rate: last },
-  ]) else panic("these are valid")
-  steps: List<Step> = [Step { line: 1, action: :ramp(1100, 1) }]
-  Firing.new(tiles, Schedule { start: 1000, steps }).spans[0]
+  fire(1000, [:ramp(1100, 1)], tiles_of([(1000, first), (1100, last)])).spans[0]
 }
 
 test "partway through a ramp, the rate isn't rounded to a whole micrometer an hour" {
@@ -29,10 +22,7 @@ test "partway through a ramp, the rate isn't rounded to a whole micrometer an ho
 }
 
 test "growth from a standstill, after a stretch with none, begins at the temperature where it does" {
-  tiles = Tiles.of([Tile { temperature: 1000, rate: 0 }, Tile { temperature: 1100, rate: 8000 }])
-    else panic("these are valid")
-  steps: List<Step> = [Step { line: 1, action: :ramp(1200, 100) }]
-  firing = Firing.new(tiles, Schedule { start: 900, steps })
+  firing = fire(900, [:ramp(1200, 100)], tiles_of([(1000, 0), (1100, 8000)]))
   expect [0, 1_000_000].map(reach => firing.temperature_at(reach)) == [1000.0, 1050.0]
 }
 
@@ -80,19 +70,15 @@ test "matches a kiln that's followed a minute at a time" (start: Nearby, moves: 
 }
 
 test "the longest ramp at the fastest rate doesn't overflow" {
-  fastest = Tiles.of([
-    Tile { temperature: 0, rate: 1_000_000 },
-    Tile { temperature: 3000, rate: 1_000_000 },
-  ]) else panic("these are valid")
-  steps = List.filled_by(max_steps, line => Step { line, action: :ramp((line + 1) % 2 * 3000, 1) })
-  expect Firing.new(fastest, Schedule { start: 0, steps }).reach()
-    == max_steps * 3_000_000 * nm_per_mm
+  fastest = tiles_of([(0, 1_000_000), (3000, 1_000_000)])
+  ramps = List.filled_by(max_steps, index => Action.ramp((index + 1) % 2 * 3000, 1))
+  expect fire(0, ramps, fastest).reach() == max_steps * 3_000_000 * nm_per_mm
 }
 
 // Each span's end, and its length in minutes.
 fn timetable(lines: Str) -> List<(Int, Int)> {
-  given = plan.parse("mug 80 mm across 90 mm tall\ntile 900 grows 2 mm/h\nstart 1100\n{lines}")
-  Firing.new(given.tiles, given.schedule).spans.map(span => (span.to, span.length_ms / 60_000))
+  firing = firing_of("mug 80 mm across 90 mm tall\ntile 900 grows 2 mm/h\nstart 1100\n{lines}")
+  firing.spans.map(span => (span.to, span.length_ms / 60_000))
 }
 
 test "a ramp goes at the slower pace, and the hold after it keeps its length" {

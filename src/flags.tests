@@ -1,6 +1,4 @@
-import ./samples { fire, hours }
-import ./tiles { Tile, Tiles }
-import ./firing { Schedule, Step }
+import ./samples { fire, hours, tiles_of }
 
 test "a whole firing is flagged on the way up, at the peak and on the way down" {
   firing = fire(20, [:melt(1270, 150), hours(1), :ramp(1100, 300), hours(2), :ramp(600, 100)])
@@ -16,8 +14,6 @@ test "the tiles' own temperatures aren't flagged, and one degree beyond them is"
 }
 
 test "a ramp past a lone tile is flagged on each side of it" {
-  tiles = Tiles.of([Tile { temperature: 1050, rate: 2000 }]) else panic("this is valid")
-  steps: List<Step> = [Step { line: 1, action: :ramp(1100, 60) }]
-  firing = Firing.new(tiles, Schedule { start: 1000, steps })
+  firing = fire(1000, [:ramp(1100, 60)], tiles_of([(1050, 2000)]))
   expect find_flags(firing).map(flag => flag.side) == [:too_cool, :too_hot]
 }

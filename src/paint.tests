@@ -1,7 +1,6 @@
 import shading { rgb }
 import ./glazes { Glaze }
-import ./plan
-import ./samples { sample_preview }
+import ./samples { preview_of, sample_preview }
 import ./sketches { Sketch }
 
 // Only a crystal has any blue in it.
@@ -75,9 +74,7 @@ const five_rings = """
 const columns = 284
 const pixel_mm = 0.25
 
-fn five_ring_preview(more_lines: Str) -> Preview {
-  Preview.new(plan.parse(five_rings + more_lines), columns, 1)
-}
+fn five_ring_preview(more_lines: Str) -> Preview { preview_of(five_rings + more_lines, columns) }
 
 // The kiln's temperature when growth had got this far, worked out by hand.
 fn degrees_at(mm: F64) -> F64 {
@@ -140,7 +137,7 @@ test "a ramp's colors follow its growth, which is faster at one end" {
     start 1200
     ramp 1000 at 50/h
     """
-  expect degrees_shown(Preview.new(plan.parse(text), 8, 1), 12.0).round() == 1100.0
+  expect degrees_shown(preview_of(text), 12.0).round() == 1100.0
 }
 
 type Degrees = Int where 1000 <= it <= 1200
@@ -157,7 +154,7 @@ test "for any tiles and ramps, what grew each minute has that minute's color" (
     "mug 1 mm across 1 mm tall\nchance 0\ntile 800 grows 1 mm/h\nstart {start}\nhold 0 min\n"
   for at, rate in rates { text.add("tile {1000 + 50 * at} grows {rate} mm/h\n") }
   for to in targets { text.add("ramp {to} at 60/h\n") }
-  preview = Preview.new(plan.parse(text), 200, 1)
+  preview = preview_of(text, 200)
   hottest = F64(min(1050 + 50 * (rates.find_last_where(rate => rate > 0) else -1), 1200))
 
   var degrees: Int = start, mm = 0.0
@@ -187,7 +184,7 @@ fn rate_between(rates: [MmPerHour], degrees: F64) -> F64 {
 
 test "a ring shows even between two holds at one temperature" {
   text = five_rings.replace("ramp 1100 at 200/h", "ramp 799 at 100000/h\nramp 1000 at 100000/h")
-  preview = Preview.new(plan.parse(text + "chance 0\nseed 35 mm around 20 mm up"), columns, 1)
+  preview = preview_of(text + "chance 0\nseed 35 mm around 20 mm up", columns)
   picture = paint(preview, thermometer())
 
   // The second hold is pure red, and the last would be too, but for the line at 10 mm.
@@ -269,7 +266,7 @@ test "a crystal and its halo look the same wherever the seam is" {
 
 test "one tile gives a crystal the middle color" {
   text = "mug 22.6 mm across 40 mm tall\ntile 1050 grows 2 mm/h\nstart 1050\nhold 3 h"
-  preview = Preview.new(plan.parse(text), 8, 1)
+  preview = preview_of(text)
   expect to_bytes(ring_color(preview, thermometer(), 0)) == [204, 0, 0]
 }
 

@@ -1,5 +1,4 @@
-import ./plan
-import ./samples { sample_preview }
+import ./samples { preview_of, sample_preview }
 import ./trials { Trial, odd_paces }
 
 test "the rings share out the covered pixels" (luck: u8) {
@@ -53,8 +52,8 @@ fn course(preview: Preview) -> List<(Int, Int, Int, Int)> {
 }
 
 test "crystals grow just as if each true pace were written out as a ramp" (trial: Trial) {
-  measured = Preview.new(plan.parse(trial.plan(odd_paces)), 40, 1)
-  written = Preview.new(plan.parse(trial.written_out(odd_paces)), 40, 1)
+  measured = preview_of(trial.plan(odd_paces), 40)
+  written = preview_of(trial.written_out(odd_paces), 40)
   expect course(measured) == course(written)
   expect measured.race.crystals == written.race.crystals
   expect measured.owners == written.owners

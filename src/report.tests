@@ -1,5 +1,4 @@
-import ./plan
-import ./samples { Move, Nearby, owners_preview, sample_preview }
+import ./samples { Move, Nearby, owners_preview, preview_of, sample_preview }
 import ./sketches { Sketch }
 import ./trials { Followed, Trial, even_paces }
 
@@ -154,7 +153,7 @@ test "where the rate rounds to 0, a melt takes nothing away, but the schedule st
     ramp 20 at 100/h
     ramp 21 at 100/h
     """
-  report = write(Preview.new(plan.parse(text), 8, 1))
+  report = write(preview_of(text))
   expect report.contains("No rings: nothing grows after the last `melt`.")
   expect report.contains("1050 °C.\n\nThe schedule ends at 21 °C,")
 }
@@ -232,7 +231,7 @@ fn report_of(start: Nearby, moves: [Move]) -> Text {
     :melt_at(to) => "melt {to} at 60/h\n"
   })
 
-  write(Preview.new(plan.parse("{model_plan}start {start}\n{steps.join("")}hold 0 min"), 8, 1))
+  write(preview_of("{model_plan}start {start}\n{steps.join("")}hold 0 min"))
 }
 
 // The rows of the table with this heading, each as its words.
@@ -370,7 +369,7 @@ fn expected_notes(step: Followed, is_after_melts: Bool) -> List<Text> {
 
 test "the kiln's part matches a kiln that's followed a degree at a time" (trial: Trial) {
   text = trial.plan(even_paces)
-  report = write(Preview.new(plan.parse(text), 8, 1))
+  report = write(preview_of(text))
   (_, found) = report.cut_text("\n\nIn your kiln, the firing takes ")
   expect (found is not none) == text.contains("kiln")
   ending = found else return
@@ -397,8 +396,7 @@ test "a kiln that's barely slower is still called slower, though it loses no who
 test "a lone tile has no stretch whose pace could change the picture" {
   text =
     model_plan.replace("tile 11", "#") + "start 1100\nramp 900 at 100/h\nkiln heats 0 to 9 at 1/h"
-  expect write(Preview.new(plan.parse(text), 8, 1))
-    .ends_with("\n\nIn your kiln, the firing takes at least 2 h.\n")
+  expect write(preview_of(text)).ends_with("\n\nIn your kiln, the firing takes at least 2 h.\n")
 }
 
 test "only all of the wall is called 100% unglazed, and none is called 0%" {
@@ -409,6 +407,5 @@ test "only all of the wall is called 100% unglazed, and none is called 0%" {
   )
   text = model_plan.replace("22.6 mm across 40", "11.3 mm across 2000")
     + "start 1000\nhold 1 h\nunglazed {heights} mm up"
-  expect write(Preview.new(plan.parse(text), 71, 1)).lines()[2]
-    == "Unglazed: {figures} of 284,000 pixels)"
+  expect write(preview_of(text, 71)).lines()[2] == "Unglazed: {figures} of 284,000 pixels)"
 }

@@ -1,7 +1,5 @@
-import ./firing { Schedule, Step, nm_per_mm }
-import ./plan
-import ./samples { Move, Nearby, fire, fire_moves, hours }
-import ./tiles { Tile, Tiles }
+import ./firing { nm_per_mm }
+import ./samples { Move, Nearby, fire, fire_moves, firing_of, hours, tiles_of }
 import ./trials { Trial, even_paces }
 
 // Each ring's step and its outer radius in mm.
@@ -24,11 +22,8 @@ test "a dip below the tiles parts two holds at one temperature" {
 }
 
 test "a ramp whose growth stops and starts again leaves two rings" {
-  rates = [(1000, 2000), (1010, 0), (1020, 0), (1030, 2000)]
-  tiles = Tiles.of(rates.map(((temperature, rate)) => Tile { temperature, rate }))
-    else panic("these are valid")
-  steps: List<Step> = [Step { line: 1, action: :ramp(1030, 10) }]
-  expect summary(Firing.new(tiles, Schedule { start: 1000, steps })) == [(1, 1), (1, 2)]
+  tiles = tiles_of([(1000, 2000), (1010, 0), (1020, 0), (1030, 2000)])
+  expect summary(fire(1000, [:ramp(1030, 10)], tiles)) == [(1, 1), (1, 2)]
 }
 
 test "a crystal that starts as a ring ends is in the next ring" {
@@ -45,11 +40,6 @@ test "rings fill a crystal with no gap or overlap" (start: Nearby, moves: List<M
   }
 
   expect edge == firing.reach()
-}
-
-fn firing_of(text: Str) -> Firing {
-  given = plan.parse(text)
-  Firing.new(given.tiles, given.schedule)
 }
 
 test "a change of pace makes no new ring" (trial: Trial) {

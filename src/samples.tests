@@ -3,24 +3,32 @@ import math { pi }
 import ./firing { Action, Firing, Schedule, Step, ms_per_hour }
 import ./plan
 import ./preview { Preview }
-import ./tiles { Temperature, Tile, Tiles }
+import ./tiles { Rate, Temperature, Tile, Tiles }
 import ./wall { Columns, Mug, Wall }
 
-// 1 mm an hour at 1000 degrees, 5 at 1100 and 3 at 1140.
-pub fn three_tiles() -> Tiles {
-  Tiles.of([
-    Tile { temperature: 1000, rate: 1000 },
-    Tile { temperature: 1100, rate: 5000 },
-    Tile { temperature: 1140, rate: 3000 },
-  ]) else panic("these are valid")
+// Each tile is given as its temperature and its rate in micrometers an hour.
+pub fn tiles_of(pairs: [(Temperature, Rate)]) -> Tiles {
+  Tiles.of(pairs.map(((temperature, rate)) => Tile { temperature, rate }))
+    else panic("these are valid")
 }
+
+const three_tiles = tiles_of([(1000, 1000), (1100, 5000), (1140, 3000)])
 
 pub fn hours(count: Int) -> Action { :hold(count * ms_per_hour) }
 
-// Fires the three tiles' glaze. The steps are numbered from 1.
-pub fn fire(start: Temperature, actions: [Action]) -> Firing {
+// The steps are numbered from 1.
+pub fn fire(start: Temperature, actions: [Action], tiles: Tiles = three_tiles) -> Firing {
   steps = List.filled_by(actions.size, index => Step { line: index + 1, action: actions[index] })
-  Firing.new(three_tiles(), Schedule { start, steps })
+  Firing.new(tiles, Schedule { start, steps })
+}
+
+pub fn firing_of(text: Str) -> Firing {
+  given = plan.parse(text)
+  Firing.new(given.tiles, given.schedule)
+}
+
+pub fn preview_of(text: Str, columns: Columns = 8, luck: Int = 1) -> Preview {
+  Preview.new(plan.parse(text), columns, luck)
 }
 
 // A step for generated schedules, which stays near the tiles so that it often crosses their edges.
@@ -62,7 +70,7 @@ pub fn sample_preview(
   columns: Columns = 71,
   luck: Int = 1,
 ) -> Preview {
-  Preview.new(plan.parse(two_holds + more_lines), columns, luck)
+  preview_of(two_holds + more_lines, columns, luck)
 }
 
 // The five lines that begin each of the owner's plans for the colors and the warnings.
@@ -76,6 +84,4 @@ pub const two_tiles_and_a_seed = """
   """
 
 // `lines` begin on line 6.
-pub fn owners_preview(lines: Str) -> Preview {
-  Preview.new(plan.parse(two_tiles_and_a_seed + lines), 200, 1)
-}
+pub fn owners_preview(lines: Str) -> Preview { preview_of(two_tiles_and_a_seed + lines, 200) }

@@ -1,12 +1,12 @@
-import ./plan
-import ./samples { owners_preview, sample_preview, two_holds }
+import ./samples { owners_preview, preview_of, sample_preview, two_holds }
 import ./sketches { Sketch }
 import ./trials { Trial, even_paces }
 
-fn page_for(more_lines: Str) -> Text {
-  preview = sample_preview(more_lines)
+fn page_of(preview: Preview) -> Text {
   svg(preview, paint.paint(preview, preview.plan.glaze.palette())).replace("\u{a0}", " ")
 }
+
+fn page_for(more_lines: Str) -> Text { page_of(sample_preview(more_lines)) }
 
 test "the page has the wall, a band for each ring, and the report with its flags" {
   page = page_for("")
@@ -176,7 +176,7 @@ test "the chart shows the true firing, and marks just where the kiln sets the pa
     }
   }
 
-  preview = Preview.new(plan.parse(trial.plan(even_paces)), 8, 1)
+  preview = preview_of(trial.plan(even_paces))
   frame = frame_of(preview)
   strokes = elements(chart(preview).text(), "line")
   expect strokes.size == expected.size
@@ -189,8 +189,7 @@ test "the chart shows the true firing, and marks just where the kiln sets the pa
 
 test "the wall, the chart and all of the report fit on the page, one under another" {
   text = two_holds.replace("40 mm tall", "{each(5, 400)} mm tall")
-  preview = Preview.new(plan.parse(text), 71, 1)
-  page = svg(preview, paint.paint(preview, preview.plan.glaze.palette()))
+  page = page_of(preview_of(text, 71))
   view = numbers(elements(page, "svg")[0], "viewBox")
   image = elements(page, "image")[0]
   tops = elements(page, "g").map(group => numbers(group, "transform")[1])
@@ -256,7 +255,7 @@ table Extreme | size: Str | degrees: Int | rate: Str | pace: Int | hours: Str {
 test "any plan that's accepted gets a page" (picks: [Extreme; 11]) {
   [across, tall, first_tile, first_rate, second_tile, second_rate, start, to, pace, wait, back] =
     picks
-  given = plan.parse("""
+  preview = preview_of("""
     mug {across.size} mm across {tall.size} mm tall
     chance 0.001
     seed 0 mm around {tall.size} mm up
@@ -267,8 +266,7 @@ test "any plan that's accepted gets a page" (picks: [Extreme; 11]) {
     hold {wait.hours} h
     ramp {back.degrees} at {pace.pace}/h
     """)
-  preview = Preview.new(given, 8, 1)
-  page = svg(preview, paint.paint(preview, given.glaze.palette()))
+  page = page_of(preview)
   drawn = page[page.find_bytes("The firing, in") else panic("it has a chart")..]
   expect not drawn.lower_ascii().contains("nan") and not drawn.contains("inf")
 }

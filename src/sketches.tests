@@ -1,7 +1,7 @@
 // Generated tiles and schedules, and a model of what the potter should be shown. It's written from
 // the owner's words, and shares no code with the program.
-import ./plan
 import ./preview { Preview }
+import ./samples { preview_of }
 
 // Where a sketch can have tiles.
 const places = [20, 980, 1000, 1050, 1100, 1150, 1270]
@@ -174,5 +174,5 @@ pub fn Sketch.preview(self, last_step: Str = "hold 0 min") -> Preview {
   }
 
   for (degrees, rate) in @tiles() { text.add("tile {degrees} grows {rate} mm/h\n") }
-  Preview.new(plan.parse(text), 25, 1)
+  preview_of(text, 25)
 }
