@@ -3,7 +3,7 @@ import codec
 import server/scenarios { CommandResult, read_file, read_file_bytes, run_command, write_file }
 import ./glazes { Glaze }
 import ./png
-import ./samples { sample_preview, two_holds, two_tiles_and_a_seed }
+import ./samples { mug_and_tiles, sample_preview, seeded_mug, two_holds }
 
 const one_seed = two_holds + "chance 0\nseed 0 mm around 20 mm up\n"
 
@@ -135,28 +135,18 @@ test "the picture's name chooses its format" with scenarios {
   })
 }
 
-// The owner's own cases for the kiln's pace. Most of them begin with these six lines.
-const owners_mug = """
-  mug 80 mm across 90 mm tall
-  degrees C
-  chance 0
-  tile 1000 grows 2 mm/h
-  tile 1100 grows 7 mm/h
-  seed 5 mm around 45 mm up
-
-  """
+// Six lines, with a faster glaze than the seeded mug's.
+const shorter_mug =
+  mug_and_tiles(tall_mm: 90, hot_rate: 7) + "degrees C\nchance 0\nseed 5 mm around 45 mm up\n"
 
 fn expect_result(text: Str, expected: CommandResult) {
   with_plan(text, () => { expect run_command("plan --width 200") == expected })
 }
 
 test "a whole firing goes at the kiln's measured paces" with scenarios {
-  text = """
-    mug 80 mm across 90 mm tall
+  text = mug_and_tiles(tall_mm: 90, hot_rate: 7) + """
     degrees C
     chance 2
-    tile 1000 grows 2 mm/h
-    tile 1100 grows 7 mm/h
     seed 5 mm around 45 mm up
     seed 120 mm around 40 mm up
     kiln heats 1100 to 1280 at 90/h
@@ -205,7 +195,7 @@ test "a whole firing goes at the kiln's measured paces" with scenarios {
 }
 
 test "a ramp that's slowed part of the way is still one ring" with scenarios {
-  text = owners_mug + """
+  text = shorter_mug + """
     start 1100
     ramp 1000 at 120/h
     hold 60 min
@@ -231,7 +221,7 @@ test "a ramp that's slowed part of the way is still one ring" with scenarios {
 }
 
 test "an equal pace isn't slower, and with no rows there's no heading" with scenarios {
-  text = owners_mug + """
+  text = shorter_mug + """
     kiln cools 1100 to 1000 at 100/h
     start 1100
     ramp 1100 at full
@@ -296,7 +286,7 @@ test "each unmeasured stretch within the tiles is named, in the order fired" wit
 
 test "with no kiln line, a ramp goes as programmed and the report has no more parts"
     with scenarios {
-  text = owners_mug + """
+  text = shorter_mug + """
     start 1100
     ramp 1020 at 9999/h
     hold 120 min
@@ -318,7 +308,7 @@ test "with no kiln line, a ramp goes as programmed and the report has no more pa
 }
 
 test "a step at full with no measured pace exits with 1" with scenarios {
-  text = owners_mug + """
+  text = shorter_mug + """
     kiln cools 1100 to 1065 at 300/h
     kiln cools 1035 to 1020 at 200/h
     kiln heats 1000 to 1100 at 200/h
@@ -330,7 +320,7 @@ test "a step at full with no measured pace exits with 1" with scenarios {
 }
 
 test "a kiln line that overlaps another exits with 1" with scenarios {
-  text = owners_mug + """
+  text = shorter_mug + """
     kiln cools 1100 to 1040 at 300/h
     kiln heats 1000 to 1100 at 200/h
     kiln cools 1041 to 900 at 150/h
@@ -342,7 +332,7 @@ test "a kiln line that overlaps another exits with 1" with scenarios {
 }
 
 test "a backward kiln line exits with 1" with scenarios {
-  text = owners_mug + """
+  text = shorter_mug + """
     kiln cools 1000 to 1100 at 200/h
     start 1100
     hold 60 min
@@ -353,12 +343,7 @@ test "a backward kiln line exits with 1" with scenarios {
 
 // The owner's own cases for unglazed bands.
 test "a waxed foot is reported on a third line" with scenarios {
-  text = """
-    mug 80 mm across 100 mm tall
-    tile 1000 grows 2 mm/h
-    tile 1100 grows 6 mm/h
-    chance 0
-    seed 100 mm around 50 mm up
+  text = seeded_mug + """
     unglazed 0 to 10 mm up
     start 1100
     hold 2 h
@@ -380,10 +365,7 @@ test "a waxed foot is reported on a third line" with scenarios {
 }
 
 test "a crystal stops at the clay, and its rings' shares are of the whole wall" with scenarios {
-  text = """
-    mug 80 mm across 100 mm tall
-    tile 1000 grows 2 mm/h
-    tile 1100 grows 6 mm/h
+  text = mug_and_tiles() + """
     chance 0
     seed 2 mm around 16 mm up
     start 1100
@@ -407,13 +389,7 @@ test "a crystal stops at the clay, and its rings' shares are of the whole wall" 
 }
 
 test "bands that overlap are counted once" with scenarios {
-  text = """
-    unglazed 94 to 100 mm up
-    mug 80 mm across 100 mm tall
-    tile 1000 grows 2 mm/h
-    tile 1100 grows 6 mm/h
-    chance 0
-    seed 100 mm around 50 mm up
+  text = "unglazed 94 to 100 mm up\n" + seeded_mug + """
     unglazed 4 to 8 mm up
     unglazed 0 to 6 mm up
     start 1100
@@ -436,10 +412,7 @@ test "bands that overlap are counted once" with scenarios {
 }
 
 test "a thin band takes a whole row, and a seed on that row doesn't start" with scenarios {
-  text = """
-    mug 80 mm across 100 mm tall
-    tile 1000 grows 2 mm/h
-    tile 1100 grows 6 mm/h
+  text = mug_and_tiles() + """
     chance 0
     seed 100 mm around 30 mm up
     seed 200 mm around 71 mm up
@@ -464,10 +437,7 @@ test "a thin band takes a whole row, and a seed on that row doesn't start" with 
 }
 
 test "with no glaze left, the rings are still listed" with scenarios {
-  text = """
-    mug 80 mm across 100 mm tall
-    tile 1000 grows 2 mm/h
-    tile 1100 grows 6 mm/h
+  text = mug_and_tiles() + """
     chance 50
     seed 100 mm around 50 mm up
     unglazed 0 to 40 mm up
@@ -492,24 +462,13 @@ test "with no glaze left, the rings are still listed" with scenarios {
 }
 
 test "a band above the rim exits with 1" with scenarios {
-  text = """
-    # The lip is waxed.
-    unglazed 95 to 100.001 mm up
-    mug 80 mm across 100 mm tall
-    tile 1000 grows 2 mm/h
-    tile 1100 grows 6 mm/h
-    start 1100
-    hold 2 h
-    """
+  text = "# The lip is waxed.\nunglazed 95 to 100.001 mm up\n{mug_and_tiles()}start 1100\nhold 2 h"
   stderr = "glaze: plan:2: this band ends above the rim, which is 100 mm up\n"
   expect_result(text, CommandResult { exit_code: 1, stderr })
 }
 
 test "a band with no height exits with 1" with scenarios {
-  text = """
-    mug 80 mm across 100 mm tall
-    tile 1000 grows 2 mm/h
-    tile 1100 grows 6 mm/h
+  text = mug_and_tiles() + """
     unglazed 0 to 8 mm up
     unglazed 30 to 30 mm up
     start 1100
@@ -521,7 +480,7 @@ test "a band with no height exits with 1" with scenarios {
 
 // The owner's own cases for the warnings.
 test "a peak on a tile that grows nothing may melt, and the schedule ends hot" with scenarios {
-  text = two_tiles_and_a_seed + """
+  text = seeded_mug + """
     tile 1270 grows 0 mm/h
     start 20
     ramp 1270 at 100/h
@@ -549,7 +508,7 @@ test "a peak on a tile that grows nothing may melt, and the schedule ends hot" w
 }
 
 test "the hottest climb is named, and the last of equals" with scenarios {
-  text = two_tiles_and_a_seed + """
+  text = seeded_mug + """
     start 1100
     hold 3 h
     ramp 1101 at 300/h
@@ -590,7 +549,7 @@ test "the hottest climb is named, and the last of equals" with scenarios {
 }
 
 test "all three warnings come in order" with scenarios {
-  text = two_tiles_and_a_seed + """
+  text = seeded_mug + """
     start 20
     melt 1270 at 150/h
     ramp 1080 at 300/h
@@ -622,7 +581,7 @@ test "all three warnings come in order" with scenarios {
 }
 
 test "a melt at the end leaves no rings" with scenarios {
-  text = two_tiles_and_a_seed + """
+  text = seeded_mug + """
     start 1100
     hold 2 h
     melt 1200 at 100/h
@@ -645,7 +604,7 @@ test "a melt at the end leaves no rings" with scenarios {
 }
 
 test "a sound schedule with tiles that grow nothing gets no warning" with scenarios {
-  text = two_tiles_and_a_seed + """
+  text = seeded_mug + """
     tile 20 grows 0 mm/h
     tile 980 grows 0 mm/h
     tile 1150 grows 0 mm/h
@@ -679,7 +638,7 @@ test "a sound schedule with tiles that grow nothing gets no warning" with scenar
 }
 
 test "one degree above the growing range's cool end is still hot" with scenarios {
-  text = two_tiles_and_a_seed + """
+  text = seeded_mug + """
     tile 980 grows 0 mm/h
     tile 20 grows 0 mm/h
     kiln cools 1100 to 900 at 100/h
@@ -708,7 +667,7 @@ test "one degree above the growing range's cool end is still hot" with scenarios
 }
 
 test "a firing that takes no time says so" with scenarios {
-  text = two_tiles_and_a_seed + """
+  text = seeded_mug + """
     start 20
     hold 0 min
     """

@@ -1,4 +1,4 @@
-import ./samples { Move, Nearby, owners_preview, preview_of, sample_preview }
+import ./samples { Move, Nearby, preview_of, sample_preview, seeded_mug }
 import ./sketches { Sketch }
 import ./trials { Followed, Trial, even_paces }
 
@@ -54,14 +54,17 @@ test "the warning names the ramp to the peak, and not a hold there" {
     .contains("\nLine 11 heats to 1270 °C,")
 }
 
+// The report on the seeded mug. `lines` begin on line 6.
+fn seeded_report(lines: Str) -> Text { write(preview_of(seeded_mug + lines, 200)) }
+
 test "a forgotten melt is called out even if a tile is as hot as the peak" {
-  report = write(owners_preview("""
+  report = seeded_report("""
     tile 1270 grows 0 mm/h
     start 20
     ramp 1270 at 100/h
     ramp 1080 at 300/h
     hold 1 h
-    """))
+    """)
   expect report.contains("16.37 mm")
   expect report.contains(
     "\n\nLine 8 heats to 1270 °C, which may melt what has grown. If so, write it as `melt`.\n"
@@ -69,25 +72,25 @@ test "a forgotten melt is called out even if a tile is as hot as the peak" {
 }
 
 test "a small overshoot doesn't take the warning from the peak" {
-  report = write(owners_preview("""
+  report = seeded_report("""
     start 1100
     hold 3 h
     ramp 1101 at 300/h
     ramp 1050 at 300/h
     ramp 1270 at 300/h
-    """))
+    """)
   expect report.contains("\nLine 10 heats to 1270 °C,") and report.count("may melt") == 1
 }
 
 test "a stray melt that wipes out a hold is named" {
-  report = write(owners_preview("""
+  report = seeded_report("""
     start 20
     melt 1270 at 150/h
     ramp 1080 at 300/h
     hold 3 h
     melt 1090 at 300/h
     hold 1 h
-    """))
+    """)
   expect report.contains("5.60 mm")
   expect report.contains("\n\nLine 10 is a `melt`, so all that grew before it is gone.\n")
 }
@@ -96,27 +99,27 @@ test "a melt only takes away a stretch that would have grown a nanometer" {
   // At 1 micrometer an hour, that takes 0.06 minutes.
   (minutes, is_named) = each(("0.059", false), ("0.06", true))
   lines = "tile 900 grows 0.001 mm/h\nstart 900\nhold {minutes} min\nmelt 900 at full"
-  expect write(owners_preview(lines)).contains("Line 9 is a `melt`") == is_named
+  expect seeded_report(lines).contains("Line 9 is a `melt`") == is_named
 }
 
 test "the tiles aren't blamed when a melt leaves no rings" {
-  expect write(owners_preview("start 1100\nhold 2 h\nmelt 1200 at 100/h"))
+  expect seeded_report("start 1100\nhold 2 h\nmelt 1200 at 100/h")
     .contains("\n\nNo rings: nothing grows after the last `melt`.\n\n")
 }
 
 test "a schedule that ends hot is called out, until it's cooled" {
-  hot = write(owners_preview("start 1100\nhold 2 h"))
+  hot = seeded_report("start 1100\nhold 2 h")
   expect hot.contains("12.00 mm")
     and hot.ends_with(
       "\n\nThe schedule ends at 1100 °C, and crystals may grow as the kiln cools. Add a `ramp` down to see that.\n"
     )
 
-  cooled = write(owners_preview("start 1100\nhold 2 h\nramp 1000 at 100/h"))
+  cooled = seeded_report("start 1100\nhold 2 h\nramp 1000 at 100/h")
   expect cooled.contains("16.00 mm") and not cooled.contains("The schedule ends")
 }
 
 test "a cold kiln that takes no time isn't called within the tiles" {
-  expect write(owners_preview("start 20\nhold 0 min")).ends_with("\n\nThe firing takes no time.\n")
+  expect seeded_report("start 20\nhold 0 min").ends_with("\n\nThe firing takes no time.\n")
 }
 
 test "each warning appears just when its rule says, after the flags and one blank line" (

@@ -73,15 +73,10 @@ pub fn sample_preview(
   preview_of(two_holds + more_lines, columns, luck)
 }
 
-// The five lines that begin each of the owner's plans for the colors and the warnings.
-pub const two_tiles_and_a_seed = """
-  mug 80 mm across 100 mm tall
-  tile 1000 grows 2 mm/h
-  tile 1100 grows 6 mm/h
-  chance 0
-  seed 100 mm around 50 mm up
+// The three lines that begin most of the potter's own cases.
+pub fn mug_and_tiles(tall_mm: Int = 100, hot_rate: Int = 6) -> Text {
+  "mug 80 mm across {tall_mm} mm tall\ntile 1000 grows 2 mm/h\ntile 1100 grows {hot_rate} mm/h\n"
+}
 
-  """
-
-// `lines` begin on line 6.
-pub fn owners_preview(lines: Str) -> Preview { preview_of(two_tiles_and_a_seed + lines, 200) }
+// Five lines, which grow one crystal from a seed halfway up the wall.
+pub const seeded_mug = mug_and_tiles() + "chance 0\nseed 100 mm around 50 mm up\n"

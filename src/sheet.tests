@@ -1,4 +1,4 @@
-import ./samples { owners_preview, preview_of, sample_preview, two_holds }
+import ./samples { preview_of, sample_preview, seeded_mug, two_holds }
 import ./sketches { Sketch }
 import ./trials { Trial, even_paces }
 
@@ -110,8 +110,8 @@ test "the chart has each ring under its own step, and draws in red just what no 
 
 test "a cold tile that grows nothing doesn't drain the rings' colors, or flatten the chart" {
   lines = "tile 980 grows 0 mm/h\nstart 1100\nhold 1 h\nramp 1010 at 400/h\nhold 1 h\n"
-  plain = owners_preview(lines)
-  cold = owners_preview(lines + "tile 20 grows 0 mm/h")
+  plain = preview_of(seeded_mug + lines, 200)
+  cold = preview_of(seeded_mug + lines + "tile 20 grows 0 mm/h", 200)
   drawn = chart(cold).text()
   expect elements(drawn, "polygon") == elements(chart(plain).text(), "polygon")
   expect number(label(drawn, "end", "980"), "y") - number(label(drawn, "end", "1100"), "y")
