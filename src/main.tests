@@ -12,6 +12,19 @@ fn with_plan(text: Str, scene: fn()) {
   scenarios.run(main, autostart: false, files: [("plan", text)], scene)
 }
 
+// Other modules' tests check their whole reports and refusals with these two.
+pub fn expect_report(text: Str, stdout: Str) {
+  with_plan(text, () => {
+    expect run_command("plan --width 200") == CommandResult { stdout }
+  })
+}
+
+pub fn expect_mistake(text: Str, stderr: Str) {
+  with_plan(text, () => {
+    expect run_command("plan --width 200") == CommandResult { exit_code: 1, stderr }
+  })
+}
+
 test "reports the coverage and the cause of each ring, and flags what no tile covers"
     with scenarios {
   expected = """
@@ -135,213 +148,6 @@ test "the picture's name chooses its format" with scenarios {
   })
 }
 
-// Six lines, with a faster glaze than the seeded mug's.
-const shorter_mug =
-  mug_and_tiles(tall_mm: 90, hot_rate: 7) + "degrees C\nchance 0\nseed 5 mm around 45 mm up\n"
-
-fn expect_result(text: Str, expected: CommandResult) {
-  with_plan(text, () => { expect run_command("plan --width 200") == expected })
-}
-
-test "a whole firing goes at the kiln's measured paces" with scenarios {
-  text = mug_and_tiles(tall_mm: 90, hot_rate: 7) + """
-    degrees C
-    chance 2
-    seed 5 mm around 45 mm up
-    seed 120 mm around 40 mm up
-    kiln heats 1100 to 1280 at 90/h
-    kiln cools 1280 to 1120 at 480/h
-    kiln cools 1120 to 1060 at 240/h
-    kiln cools 1060 to 900 at 120/h
-    kiln heats 20 to 1100 at 200/h
-    start 20
-    melt 1280 at 150/h
-    hold 10 min
-    ramp 1080 at full
-    hold 120 min
-    ramp 1010 at 9999/h
-    hold 30 min
-    ramp 1070 at 200/h
-    hold 60 min
-    ramp 600 at 100/h
-    """
-  stdout = """
-    Coverage: 59.5% of the wall (8,574 of 14,400 pixels)
-    Crystals: 21 by chance, and 2 from your 2 seeds
-
-    Ring    Out to  Of wall  Line  Cause
-       1   0.54 mm    <0.1%    16  cooled from 1100 to 1080 °C in 5 min
-       2  12.54 mm    12.0%    17  held at 1080 °C for 2 h
-       3  14.56 mm     5.4%    18  cooled from 1080 to 1010 °C in 30 min
-       4  15.81 mm     4.0%    19  held at 1010 °C for 30 min
-       5  17.01 mm     4.0%    20  heated from 1010 to 1070 °C in 18 min
-       6  22.51 mm    22.7%    21  held at 1070 °C for 1 h
-       7  25.14 mm    11.6%    22  cooled from 1070 to 1000 °C in 42 min
-
-    Your tiles cover 1000 to 1100 °C. Growth outside that is unknown, and none is drawn.
-    Flag         Time   Line  Temperature
-       1    0:00-6:32     14  cooler than any tile, down to 20 °C
-       2    7:12-9:47  14-16  hotter than any tile, up to 1280 °C
-       3  14:52-18:52     22  cooler than any tile, down to 600 °C
-
-    In your kiln, the firing takes at least 18 h 52 min.
-    Line       Takes  Pace
-      14  9 h 12 min  slowed by 48 min
-      16      30 min  full
-      18      30 min  slowed by 30 min
-
-    """
-  expect_result(text, CommandResult { stdout })
-}
-
-test "a ramp that's slowed part of the way is still one ring" with scenarios {
-  text = shorter_mug + """
-    start 1100
-    ramp 1000 at 120/h
-    hold 60 min
-    kiln cools 1040 to 1000 at 40/h
-    kiln cools 1100 to 1040 at 300/h
-    """
-  stdout = """
-    Coverage: 0.7% of the wall (100 of 14,400 pixels)
-    Crystals: 0 by chance, and 1 from your 1 seed
-
-    Ring   Out to  Of wall  Line  Cause
-       1  5.75 mm     0.4%     8  cooled from 1100 to 1000 °C in 1 h 30 min
-       2  7.75 mm     0.3%     9  held at 1000 °C for 1 h
-
-    The whole firing stays within your tiles' 1000 to 1100 °C.
-
-    In your kiln, the firing takes 2 h 30 min.
-    Line       Takes  Pace
-       8  1 h 30 min  slowed by 40 min
-
-    """
-  expect_result(text, CommandResult { stdout })
-}
-
-test "an equal pace isn't slower, and with no rows there's no heading" with scenarios {
-  text = shorter_mug + """
-    kiln cools 1100 to 1000 at 100/h
-    start 1100
-    ramp 1100 at full
-    ramp 1000 at 100/h
-    hold 30 min
-    """
-  stdout = """
-    Coverage: 0.4% of the wall (53 of 14,400 pixels)
-    Crystals: 0 by chance, and 1 from your 1 seed
-
-    Ring   Out to  Of wall  Line  Cause
-       1  4.50 mm     0.3%    10  cooled from 1100 to 1000 °C in 1 h
-       2  5.50 mm     0.1%    11  held at 1000 °C for 30 min
-
-    The whole firing stays within your tiles' 1000 to 1100 °C.
-
-    In your kiln, the firing takes 1 h 30 min.
-
-    """
-  expect_result(text, CommandResult { stdout })
-}
-
-test "each unmeasured stretch within the tiles is named, in the order fired" with scenarios {
-  text = """
-    mug 80 mm across 90 mm tall
-    degrees F
-    chance 0
-    tile 1850 grows 2 mm/h
-    tile 2050 grows 6 mm/h
-    seed 5 mm around 45 mm up
-    kiln cools 2000 to 1950 at 100/h
-    kiln cools 1950 to 1900 at 50/h
-    start 2100
-    ramp 1800 at 600/h
-    ramp 2100 at 300/h
-    """
-  stdout = """
-    Coverage: 1.0% of the wall (139 of 14,400 pixels)
-    Crystals: 0 by chance, and 1 from your 1 seed
-
-    Ring   Out to  Of wall  Line  Cause
-       1  6.42 mm     0.5%    10  cooled from 2050 to 1850 °F in 1 h 40 min
-       2  9.08 mm     0.5%    11  heated from 1850 to 2050 °F in 40 min, after flag 2
-
-    Your tiles cover 1850 to 2050 °F. Growth outside that is unknown, and none is drawn.
-    Flag       Time   Line  Temperature
-       1  0:00-0:05     10  hotter than any tile, up to 2100 °F
-       2  1:45-2:00  10-11  cooler than any tile, down to 1800 °F
-       3  2:40-2:50     11  hotter than any tile, up to 2100 °F
-
-    Line 11 heats to 2100 °F, which may melt what has grown. If so, write it as `melt`.
-    The schedule ends at 2100 °F, and crystals may grow as the kiln cools. Add a `ramp` down to see that.
-
-    In your kiln, the firing takes at least 2 h 50 min.
-    Line       Takes  Pace
-      10  1 h 50 min  slowed by 1 h 20 min, not measured from 2050 to 2000 °F, not measured from 1900 to 1850 °F
-      11         1 h  not measured from 1850 to 2050 °F
-
-    """
-  expect_result(text, CommandResult { stdout })
-}
-
-test "with no kiln line, a ramp goes as programmed and the report has no more parts"
-    with scenarios {
-  text = shorter_mug + """
-    start 1100
-    ramp 1020 at 9999/h
-    hold 120 min
-    """
-  stdout = """
-    Coverage: 0.4% of the wall (63 of 14,400 pixels)
-    Crystals: 0 by chance, and 1 from your 1 seed
-
-    Ring   Out to  Of wall  Line  Cause
-       1  0.04 mm    <0.1%     8  cooled from 1100 to 1020 °C in under a minute
-       2  6.04 mm     0.4%     9  held at 1020 °C for 2 h
-
-    The whole firing stays within your tiles' 1000 to 1100 °C.
-
-    The schedule ends at 1020 °C, and crystals may grow as the kiln cools. Add a `ramp` down to see that.
-
-    """
-  expect_result(text, CommandResult { stdout })
-}
-
-test "a step at full with no measured pace exits with 1" with scenarios {
-  text = shorter_mug + """
-    kiln cools 1100 to 1065 at 300/h
-    kiln cools 1035 to 1020 at 200/h
-    kiln heats 1000 to 1100 at 200/h
-    start 1100
-    ramp 1000 at full
-    """
-  stderr = "glaze: plan:11: to go at full, this step needs a `kiln cools` line from 1065 to 1035\n"
-  expect_result(text, CommandResult { exit_code: 1, stderr })
-}
-
-test "a kiln line that overlaps another exits with 1" with scenarios {
-  text = shorter_mug + """
-    kiln cools 1100 to 1040 at 300/h
-    kiln heats 1000 to 1100 at 200/h
-    kiln cools 1041 to 900 at 150/h
-    start 1100
-    hold 60 min
-    """
-  stderr = "glaze: plan:9: this overlaps an earlier `kiln cools` line\n"
-  expect_result(text, CommandResult { exit_code: 1, stderr })
-}
-
-test "a backward kiln line exits with 1" with scenarios {
-  text = shorter_mug + """
-    kiln cools 1000 to 1100 at 200/h
-    start 1100
-    hold 60 min
-    """
-  stderr = "glaze: plan:7: `kiln cools` has to run from a hotter temperature to a cooler one\n"
-  expect_result(text, CommandResult { exit_code: 1, stderr })
-}
-
-// The owner's own cases for unglazed bands.
 test "a waxed foot is reported on a third line" with scenarios {
   text = seeded_mug + """
     unglazed 0 to 10 mm up
@@ -361,7 +167,7 @@ test "a waxed foot is reported on a third line" with scenarios {
     The schedule ends at 1100 °C, and crystals may grow as the kiln cools. Add a `ramp` down to see that.
 
     """
-  expect_result(text, CommandResult { stdout })
+  expect_report(text, stdout)
 }
 
 test "a crystal stops at the clay, and its rings' shares are of the whole wall" with scenarios {
@@ -385,7 +191,7 @@ test "a crystal stops at the clay, and its rings' shares are of the whole wall" 
     The whole firing stays within your tiles' 1000 to 1100 °C.
 
     """
-  expect_result(text, CommandResult { stdout })
+  expect_report(text, stdout)
 }
 
 test "bands that overlap are counted once" with scenarios {
@@ -408,7 +214,7 @@ test "bands that overlap are counted once" with scenarios {
     The schedule ends at 1100 °C, and crystals may grow as the kiln cools. Add a `ramp` down to see that.
 
     """
-  expect_result(text, CommandResult { stdout })
+  expect_report(text, stdout)
 }
 
 test "a thin band takes a whole row, and a seed on that row doesn't start" with scenarios {
@@ -433,7 +239,7 @@ test "a thin band takes a whole row, and a seed on that row doesn't start" with 
     The schedule ends at 1100 °C, and crystals may grow as the kiln cools. Add a `ramp` down to see that.
 
     """
-  expect_result(text, CommandResult { stdout })
+  expect_report(text, stdout)
 }
 
 test "with no glaze left, the rings are still listed" with scenarios {
@@ -458,13 +264,13 @@ test "with no glaze left, the rings are still listed" with scenarios {
     The schedule ends at 1100 °C, and crystals may grow as the kiln cools. Add a `ramp` down to see that.
 
     """
-  expect_result(text, CommandResult { stdout })
+  expect_report(text, stdout)
 }
 
 test "a band above the rim exits with 1" with scenarios {
   text = "# The lip is waxed.\nunglazed 95 to 100.001 mm up\n{mug_and_tiles()}start 1100\nhold 2 h"
   stderr = "glaze: plan:2: this band ends above the rim, which is 100 mm up\n"
-  expect_result(text, CommandResult { exit_code: 1, stderr })
+  expect_mistake(text, stderr)
 }
 
 test "a band with no height exits with 1" with scenarios {
@@ -475,10 +281,9 @@ test "a band with no height exits with 1" with scenarios {
     hold 2 h
     """
   stderr = "glaze: plan:5: a band's first height has to be below its second\n"
-  expect_result(text, CommandResult { exit_code: 1, stderr })
+  expect_mistake(text, stderr)
 }
 
-// The owner's own cases for the warnings.
 test "a peak on a tile that grows nothing may melt, and the schedule ends hot" with scenarios {
   text = seeded_mug + """
     tile 1270 grows 0 mm/h
@@ -504,7 +309,7 @@ test "a peak on a tile that grows nothing may melt, and the schedule ends hot" w
     The schedule ends at 1080 °C, and crystals may grow as the kiln cools. Add a `ramp` down to see that.
 
     """
-  expect_result(text, CommandResult { stdout })
+  expect_report(text, stdout)
 }
 
 test "the hottest climb is named, and the last of equals" with scenarios {
@@ -545,7 +350,7 @@ test "the hottest climb is named, and the last of equals" with scenarios {
     Line 13 heats to 1270 °C, which may melt what has grown. If so, write it as `melt`.
 
     """
-  expect_result(text, CommandResult { stdout })
+  expect_report(text, stdout)
 }
 
 test "all three warnings come in order" with scenarios {
@@ -577,7 +382,7 @@ test "all three warnings come in order" with scenarios {
     The schedule ends at 1120 °C, and crystals may grow as the kiln cools. Add a `ramp` down to see that.
 
     """
-  expect_result(text, CommandResult { stdout })
+  expect_report(text, stdout)
 }
 
 test "a melt at the end leaves no rings" with scenarios {
@@ -600,7 +405,7 @@ test "a melt at the end leaves no rings" with scenarios {
     The schedule ends at 1200 °C, and crystals may grow as the kiln cools. Add a `ramp` down to see that.
 
     """
-  expect_result(text, CommandResult { stdout })
+  expect_report(text, stdout)
 }
 
 test "a sound schedule with tiles that grow nothing gets no warning" with scenarios {
@@ -634,7 +439,7 @@ test "a sound schedule with tiles that grow nothing gets no warning" with scenar
        1  7:15-8:57  12-15  hotter than any tile, up to 1270 °C
 
     """
-  expect_result(text, CommandResult { stdout })
+  expect_report(text, stdout)
 }
 
 test "one degree above the growing range's cool end is still hot" with scenarios {
@@ -663,7 +468,7 @@ test "one degree above the growing range's cool end is still hot" with scenarios
       11  1 h 11 min  full
 
     """
-  expect_result(text, CommandResult { stdout })
+  expect_report(text, stdout)
 }
 
 test "a firing that takes no time says so" with scenarios {
@@ -680,5 +485,5 @@ test "a firing that takes no time says so" with scenarios {
     The firing takes no time.
 
     """
-  expect_result(text, CommandResult { stdout })
+  expect_report(text, stdout)
 }
