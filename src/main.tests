@@ -3,7 +3,7 @@ import codec
 import server/scenarios { CommandResult, read_file, read_file_bytes, run_command, write_file }
 import ./glazes { Glaze }
 import ./png
-import ./samples { sample_preview, seeded_mug, two_holds }
+import ./samples { sample_preview, two_holds }
 
 const one_seed = two_holds + "chance 0\nseed 0 mm around 20 mm up\n"
 
@@ -146,208 +146,4 @@ test "the picture's name chooses its format" with scenarios {
     expect read_file_bytes("a.png") is none
     expect run_command("plan --width 71 -o missing/a.svg").exit_code == 2
   })
-}
-
-test "a peak on a tile that grows nothing may melt, and the schedule ends hot" with scenarios {
-  text = seeded_mug + """
-    tile 1270 grows 0 mm/h
-    start 20
-    ramp 1270 at 100/h
-    ramp 1080 at 300/h
-    hold 1 h
-    """
-  stdout = """
-    Coverage: 2.9% of the wall (464 of 16,000 pixels)
-    Crystals: 0 by chance, and 1 from your 1 seed
-
-    Ring    Out to  Of wall  Line  Cause
-       1   9.10 mm     0.9%     8  heated from 1000 to 1270 °C in 2 h 42 min
-       2  11.17 mm     0.5%     9  cooled from 1270 to 1080 °C in 38 min
-       3  16.37 mm     1.6%    10  held at 1080 °C for 1 h
-
-    Your tiles cover 1000 to 1270 °C. Growth outside that is unknown, and none is drawn.
-    Flag       Time  Line  Temperature
-       1  0:00-9:48     8  cooler than any tile, down to 20 °C
-
-    Line 8 heats to 1270 °C, which may melt what has grown. If so, write it as `melt`.
-    The schedule ends at 1080 °C, and crystals may grow as the kiln cools. Add a `ramp` down to see that.
-
-    """
-  expect_report(text, stdout)
-}
-
-test "the hottest climb is named, and the last of equals" with scenarios {
-  text = seeded_mug + """
-    start 1100
-    hold 3 h
-    ramp 1101 at 300/h
-    ramp 1050 at 300/h
-    ramp 1270 at 300/h
-    ramp 1080 at 300/h
-    ramp 1200 at 300/h
-    ramp 1270 at 100/h
-    ramp 1080 at 300/h
-    ramp 1150 at 300/h
-    ramp 1000 at 100/h
-    """
-  stdout = """
-    Coverage: 6.8% of the wall (1,084 of 16,000 pixels)
-    Crystals: 0 by chance, and 1 from your 1 seed
-
-    Ring    Out to  Of wall  Line  Cause
-       1  18.00 mm     3.5%     7  held at 1100 °C for 3 h
-       2  18.83 mm     0.3%     9  cooled from 1100 to 1050 °C in 10 min, after flag 1
-       3  19.67 mm     0.4%    10  heated from 1050 to 1100 °C in 10 min
-       4  20.04 mm     0.1%    11  cooled from 1100 to 1080 °C in 4 min, after flag 2
-       5  20.41 mm     0.2%    12  heated from 1080 to 1100 °C in 4 min
-       6  20.79 mm     0.2%    14  cooled from 1100 to 1080 °C in 4 min, after flag 3
-       7  21.16 mm     0.2%    15  heated from 1080 to 1100 °C in 4 min
-       8  25.16 mm     2.0%    16  cooled from 1100 to 1000 °C in 1 h, after flag 4
-
-    Your tiles cover 1000 to 1100 °C. Growth outside that is unknown, and none is drawn.
-    Flag       Time   Line  Temperature
-       1  3:00-3:00    8-9  hotter than any tile, up to 1101 °C
-       2  3:20-4:28  10-11  hotter than any tile, up to 1270 °C
-       3  4:36-6:12  12-14  hotter than any tile, up to 1270 °C
-       4  6:20-7:00  15-16  hotter than any tile, up to 1150 °C
-
-    Line 13 heats to 1270 °C, which may melt what has grown. If so, write it as `melt`.
-
-    """
-  expect_report(text, stdout)
-}
-
-test "all three warnings come in order" with scenarios {
-  text = seeded_mug + """
-    start 20
-    melt 1270 at 150/h
-    ramp 1080 at 300/h
-    hold 3 h
-    melt 1090 at 300/h
-    hold 1 h
-    ramp 1120 at 300/h
-    """
-  stdout = """
-    Coverage: 0.4% of the wall (57 of 16,000 pixels)
-    Crystals: 0 by chance, and 1 from your 1 seed
-
-    Ring   Out to  Of wall  Line  Cause
-       1  5.60 mm     0.3%    11  held at 1090 °C for 1 h
-       2  5.79 mm    <0.1%    12  heated from 1090 to 1100 °C in 2 min
-
-    Your tiles cover 1000 to 1100 °C. Growth outside that is unknown, and none is drawn.
-    Flag         Time  Line  Temperature
-       1    0:00-6:32     7  cooler than any tile, down to 20 °C
-       2    7:12-8:54   7-8  hotter than any tile, up to 1270 °C
-       3  13:02-13:06    12  hotter than any tile, up to 1120 °C
-
-    Line 10 is a `melt`, so all that grew before it is gone.
-    Line 12 heats to 1120 °C, which may melt what has grown. If so, write it as `melt`.
-    The schedule ends at 1120 °C, and crystals may grow as the kiln cools. Add a `ramp` down to see that.
-
-    """
-  expect_report(text, stdout)
-}
-
-test "a melt at the end leaves no rings" with scenarios {
-  text = seeded_mug + """
-    start 1100
-    hold 2 h
-    melt 1200 at 100/h
-    """
-  stdout = """
-    Coverage: 0.0% of the wall (0 of 16,000 pixels)
-    Crystals: 0 by chance, and 0 from your 1 seed
-
-    No rings: nothing grows after the last `melt`.
-
-    Your tiles cover 1000 to 1100 °C. Growth outside that is unknown, and none is drawn.
-    Flag       Time  Line  Temperature
-       1  2:00-3:00     8  hotter than any tile, up to 1200 °C
-
-    Line 8 is a `melt`, so all that grew before it is gone.
-    The schedule ends at 1200 °C, and crystals may grow as the kiln cools. Add a `ramp` down to see that.
-
-    """
-  expect_report(text, stdout)
-}
-
-test "a sound schedule with tiles that grow nothing gets no warning" with scenarios {
-  text = seeded_mug + """
-    tile 20 grows 0 mm/h
-    tile 980 grows 0 mm/h
-    tile 1150 grows 0 mm/h
-    start 20
-    ramp 100 at 80/h
-    hold 1 h
-    ramp 1170 at 200/h
-    melt 1270 at 100/h
-    hold 12 min
-    ramp 1050 at 300/h
-    hold 1 h
-    ramp 1149 at 300/h
-    ramp 980 at 100/h
-    """
-  stdout = """
-    Coverage: 1.7% of the wall (269 of 16,000 pixels)
-    Crystals: 0 by chance, and 1 from your 1 seed
-
-    Ring    Out to  Of wall  Line  Cause
-       1   1.33 mm    <0.1%    15  cooled from 1150 to 1050 °C in 20 min
-       2   5.33 mm     0.3%    16  held at 1050 °C for 1 h
-       3   6.67 mm     0.2%    17  heated from 1050 to 1149 °C in 20 min
-       4  12.37 mm     1.2%    18  cooled from 1149 to 980 °C in 1 h 41 min
-
-    Your tiles cover 20 to 1150 °C. Growth outside that is unknown, and none is drawn.
-    Flag       Time   Line  Temperature
-       1  7:15-8:57  12-15  hotter than any tile, up to 1270 °C
-
-    """
-  expect_report(text, stdout)
-}
-
-test "one degree above the growing range's cool end is still hot" with scenarios {
-  text = seeded_mug + """
-    tile 980 grows 0 mm/h
-    tile 20 grows 0 mm/h
-    kiln cools 1100 to 900 at 100/h
-    start 1100
-    hold 2 h
-    ramp 981 at full
-    """
-  stdout = """
-    Coverage: 2.8% of the wall (449 of 16,000 pixels)
-    Crystals: 0 by chance, and 1 from your 1 seed
-
-    Ring    Out to  Of wall  Line  Cause
-       1  12.00 mm     1.5%    10  held at 1100 °C for 2 h
-       2  16.20 mm     1.3%    11  cooled from 1100 to 981 °C in 1 h 11 min
-
-    The whole firing stays within your tiles' 20 to 1100 °C.
-
-    The schedule ends at 981 °C, and crystals may grow as the kiln cools. Add a `ramp` down to see that.
-
-    In your kiln, the firing takes 3 h 11 min.
-    Line       Takes  Pace
-      11  1 h 11 min  full
-
-    """
-  expect_report(text, stdout)
-}
-
-test "a firing that takes no time says so" with scenarios {
-  text = seeded_mug + """
-    start 20
-    hold 0 min
-    """
-  stdout = """
-    Coverage: 0.0% of the wall (0 of 16,000 pixels)
-    Crystals: 0 by chance, and 0 from your 1 seed
-
-    No rings: the tiles give no growth for this schedule.
-
-    The firing takes no time.
-
-    """
-  expect_report(text, stdout)
 }

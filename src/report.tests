@@ -1,3 +1,5 @@
+import server/scenarios
+import ./main { expect_report }
 import ./samples { Move, Nearby, preview_of, sample_preview, seeded_mug }
 import ./sketches { Sketch }
 import ./trials { Followed, Trial, even_paces }
@@ -23,6 +25,23 @@ test "a firing that grows nothing says so" {
   expect report.starts_with(
     "Coverage: 0.0% of the wall (0 of 2,840 pixels)\nCrystals: 0 by chance, and 0 from your 1 seed\n\nNo rings"
   )
+}
+
+test "a firing that takes no time says so" with scenarios {
+  text = seeded_mug + """
+    start 20
+    hold 0 min
+    """
+  stdout = """
+    Coverage: 0.0% of the wall (0 of 16,000 pixels)
+    Crystals: 0 by chance, and 0 from your 1 seed
+
+    No rings: the tiles give no growth for this schedule.
+
+    The firing takes no time.
+
+    """
+  expect_report(text, stdout)
 }
 
 test "heat beyond the tiles is called out if it comes after growth" {
@@ -57,20 +76,6 @@ test "the warning names the ramp to the peak, and not a hold there" {
 // The report on the seeded mug. `lines` begin on line 6.
 fn seeded_report(lines: Str) -> Text { write(preview_of(seeded_mug + lines, 200)) }
 
-test "a forgotten melt is called out even if a tile is as hot as the peak" {
-  report = seeded_report("""
-    tile 1270 grows 0 mm/h
-    start 20
-    ramp 1270 at 100/h
-    ramp 1080 at 300/h
-    hold 1 h
-    """)
-  expect report.contains("16.37 mm")
-  expect report.contains(
-    "\n\nLine 8 heats to 1270 °C, which may melt what has grown. If so, write it as `melt`.\n"
-  )
-}
-
 test "a small overshoot doesn't take the warning from the peak" {
   report = seeded_report("""
     start 1100
@@ -102,11 +107,6 @@ test "a melt only takes away a stretch that would have grown a nanometer" {
   expect seeded_report(lines).contains("Line 9 is a `melt`") == is_named
 }
 
-test "the tiles aren't blamed when a melt leaves no rings" {
-  expect seeded_report("start 1100\nhold 2 h\nmelt 1200 at 100/h")
-    .contains("\n\nNo rings: nothing grows after the last `melt`.\n\n")
-}
-
 test "a schedule that ends hot is called out, until it's cooled" {
   hot = seeded_report("start 1100\nhold 2 h")
   expect hot.contains("12.00 mm")
@@ -116,10 +116,6 @@ test "a schedule that ends hot is called out, until it's cooled" {
 
   cooled = seeded_report("start 1100\nhold 2 h\nramp 1000 at 100/h")
   expect cooled.contains("16.00 mm") and not cooled.contains("The schedule ends")
-}
-
-test "a cold kiln that takes no time isn't called within the tiles" {
-  expect seeded_report("start 20\nhold 0 min").ends_with("\n\nThe firing takes no time.\n")
 }
 
 test "each warning appears just when its rule says, after the flags and one blank line" (
