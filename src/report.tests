@@ -44,16 +44,6 @@ test "a firing that takes no time says so" with scenarios {
   expect_report(text, stdout)
 }
 
-test "heat beyond the tiles is called out if it comes after growth" {
-  expect not write(sample_preview()).contains("may melt")
-  expect write(sample_preview("ramp 1270 at 100/h")).ends_with("""
-
-    Line 11 heats to 1270 °C, which may melt what has grown. If so, write it as `melt`.
-    The schedule ends at 1270 °C, and crystals may grow as the kiln cools. Add a `ramp` down to see that.
-
-    """)
-}
-
 test "a ring that follows several flags names them all" {
   // The rate is 0 from 1200 to 1210 degrees, so nothing grows between the two trips above that.
   report = write(sample_preview("""
@@ -66,95 +56,6 @@ test "a ring that follows several flags names them all" {
     ramp 1100 at 100/h
     """))
   expect report.contains("cooled from 1200 to 1100 °C in 1 h, after flags 4-5\n")
-}
-
-test "the warning names the ramp to the peak, and not a hold there" {
-  expect write(sample_preview("ramp 1270 at 100/h\nhold 1 h"))
-    .contains("\nLine 11 heats to 1270 °C,")
-}
-
-// The report on the seeded mug. `lines` begin on line 6.
-fn seeded_report(lines: Str) -> Text { write(preview_of(seeded_mug + lines, 200)) }
-
-test "a small overshoot doesn't take the warning from the peak" {
-  report = seeded_report("""
-    start 1100
-    hold 3 h
-    ramp 1101 at 300/h
-    ramp 1050 at 300/h
-    ramp 1270 at 300/h
-    """)
-  expect report.contains("\nLine 10 heats to 1270 °C,") and report.count("may melt") == 1
-}
-
-test "a stray melt that wipes out a hold is named" {
-  report = seeded_report("""
-    start 20
-    melt 1270 at 150/h
-    ramp 1080 at 300/h
-    hold 3 h
-    melt 1090 at 300/h
-    hold 1 h
-    """)
-  expect report.contains("5.60 mm")
-  expect report.contains("\n\nLine 10 is a `melt`, so all that grew before it is gone.\n")
-}
-
-test "a melt only takes away a stretch that would have grown a nanometer" {
-  // At 1 micrometer an hour, that takes 0.06 minutes.
-  (minutes, is_named) = each(("0.059", false), ("0.06", true))
-  lines = "tile 900 grows 0.001 mm/h\nstart 900\nhold {minutes} min\nmelt 900 at full"
-  expect seeded_report(lines).contains("Line 9 is a `melt`") == is_named
-}
-
-test "a schedule that ends hot is called out, until it's cooled" {
-  hot = seeded_report("start 1100\nhold 2 h")
-  expect hot.contains("12.00 mm")
-    and hot.ends_with(
-      "\n\nThe schedule ends at 1100 °C, and crystals may grow as the kiln cools. Add a `ramp` down to see that.\n"
-    )
-
-  cooled = seeded_report("start 1100\nhold 2 h\nramp 1000 at 100/h")
-  expect cooled.contains("16.00 mm") and not cooled.contains("The schedule ends")
-}
-
-test "each warning appears just when its rule says, after the flags and one blank line" (
-  sketch: Sketch,
-) {
-  // The parts are the summary, the rings, the flags, any warnings, and the kiln's if it's measured.
-  parts = write(sketch.preview()).trim_suffix("\n").split_text("\n\n").map(part => "{part}")
-  warnings = sketch.warnings()
-  expect parts[3..parts.size - if sketch.has_slow_kiln { 1 } else { 0 }]
-    == if warnings.is_empty() { [] } else { [warnings.join("\n")] }
-}
-
-test "the report says that the schedule ends hot just when cooling would grow more" (
-  sketch: Sketch,
-) {
-  as_written = sketch.preview()
-  is_warned = write(as_written).contains("The schedule ends at")
-  if sketch.preview("ramp 0 at 100/h").firing.reach() > as_written.firing.reach() {
-    expect is_warned
-  } else if is_warned {
-    // A lone tile gives no rates for a ramp to grow at, and the rate at 21 can round to 0.
-    expect sketch.tiles().size == 1 or sketch.temperatures().last() == 21
-  }
-}
-
-test "where the rate rounds to 0, a melt takes nothing away, but the schedule still ends hot" {
-  text = """
-    mug 8 mm across 12 mm tall
-    tile 20 grows 0 mm/h
-    tile 1050 grows 1 mm/h
-    start 21
-    hold 1 h
-    melt 21 at full
-    ramp 20 at 100/h
-    ramp 21 at 100/h
-    """
-  report = write(preview_of(text))
-  expect report.contains("No rings: nothing grows after the last `melt`.")
-  expect report.contains("1050 °C.\n\nThe schedule ends at 21 °C,")
 }
 
 test "a firing is never called within the tiles if the kiln is ever outside them" (sketch: Sketch) {

@@ -1,7 +1,24 @@
 // The warnings are checked as the potter reads them, in the report.
 import server/scenarios
 import ./main { expect_report }
-import ./samples { seeded_mug }
+import ./report
+import ./samples { preview_of, sample_preview, seeded_mug }
+import ./sketches { Sketch }
+
+// The report on the seeded mug. `lines` begin on line 6.
+fn seeded_report(lines: Str) -> Text { report.write(preview_of(seeded_mug + lines, 200)) }
+
+// All three warnings together.
+
+test "each warning appears just when its rule says, after the flags and one blank line" (
+  sketch: Sketch,
+) {
+  // The parts are the summary, the rings, the flags, any warnings, and the kiln's if it's measured.
+  parts = report.write(sketch.preview()).trim_suffix("\n").split_text("\n\n").map(part => "{part}")
+  expected = sketch.warnings()
+  expect parts[3..parts.size - if sketch.has_slow_kiln { 1 } else { 0 }]
+    == if expected.is_empty() { [] } else { [expected.join("\n")] }
+}
 
 test "a sound schedule with tiles that grow nothing gets no warning" with scenarios {
   text = seeded_mug + """
@@ -69,6 +86,8 @@ test "all three warnings come in order" with scenarios {
   expect_report(text, stdout)
 }
 
+// A stray melt.
+
 test "a melt at the end leaves no rings" with scenarios {
   text = seeded_mug + """
     start 1100
@@ -91,6 +110,44 @@ test "a melt at the end leaves no rings" with scenarios {
     """
   expect_report(text, stdout)
 }
+
+test "a stray melt is named, though the kiln stays within the tiles after it" {
+  printed = seeded_report("""
+    start 20
+    melt 1270 at 150/h
+    ramp 1080 at 300/h
+    hold 3 h
+    melt 1090 at 300/h
+    hold 1 h
+    """)
+  expect printed.contains("5.60 mm")
+  expect printed.contains("\n\nLine 10 is a `melt`, so all that grew before it is gone.\n")
+}
+
+test "a melt only takes away a stretch that would have grown a nanometer" {
+  // At 1 micrometer an hour, that takes 0.06 minutes.
+  (minutes, is_named) = each(("0.059", false), ("0.06", true))
+  lines = "tile 900 grows 0.001 mm/h\nstart 900\nhold {minutes} min\nmelt 900 at full"
+  expect seeded_report(lines).contains("Line 9 is a `melt`") == is_named
+}
+
+test "where the rate rounds to 0, a melt takes nothing away, but the schedule still ends hot" {
+  text = """
+    mug 8 mm across 12 mm tall
+    tile 20 grows 0 mm/h
+    tile 1050 grows 1 mm/h
+    start 21
+    hold 1 h
+    melt 21 at full
+    ramp 20 at 100/h
+    ramp 21 at 100/h
+    """
+  printed = report.write(preview_of(text))
+  expect printed.contains("No rings: nothing grows after the last `melt`.")
+  expect printed.contains("1050 °C.\n\nThe schedule ends at 21 °C,")
+}
+
+// A peak that may melt what has grown.
 
 test "a peak on a tile that grows nothing may melt, and the schedule ends hot" with scenarios {
   text = seeded_mug + """
@@ -161,6 +218,34 @@ test "the hottest climb is named, and the last of equals" with scenarios {
   expect_report(text, stdout)
 }
 
+test "a peak that's the last step is named, and an earlier overshoot isn't" {
+  printed = seeded_report("""
+    start 1100
+    hold 3 h
+    ramp 1101 at 300/h
+    ramp 1050 at 300/h
+    ramp 1270 at 300/h
+    """)
+  expect printed.contains("\nLine 10 heats to 1270 °C,") and printed.count("may melt") == 1
+}
+
+test "a climb to the peak is only warned of if it's a ramp that follows the first ring" {
+  expect not report.write(sample_preview()).contains("may melt")
+  expect report.write(sample_preview("ramp 1270 at 100/h")).ends_with("""
+
+    Line 11 heats to 1270 °C, which may melt what has grown. If so, write it as `melt`.
+    The schedule ends at 1270 °C, and crystals may grow as the kiln cools. Add a `ramp` down to see that.
+
+    """)
+}
+
+test "the warning names the ramp to the peak, and not a hold there" {
+  expect report.write(sample_preview("ramp 1270 at 100/h\nhold 1 h"))
+    .contains("\nLine 11 heats to 1270 °C,")
+}
+
+// A hot end.
+
 test "one degree above the growing range's cool end is still hot" with scenarios {
   text = seeded_mug + """
     tile 980 grows 0 mm/h
@@ -188,4 +273,28 @@ test "one degree above the growing range's cool end is still hot" with scenarios
 
     """
   expect_report(text, stdout)
+}
+
+test "a schedule that ends hot is called out, until it's cooled" {
+  hot = seeded_report("start 1100\nhold 2 h")
+  expect hot.contains("12.00 mm")
+    and hot.ends_with(
+      "\n\nThe schedule ends at 1100 °C, and crystals may grow as the kiln cools. Add a `ramp` down to see that.\n"
+    )
+
+  cooled = seeded_report("start 1100\nhold 2 h\nramp 1000 at 100/h")
+  expect cooled.contains("16.00 mm") and not cooled.contains("The schedule ends")
+}
+
+test "the report says that the schedule ends hot just when cooling would grow more" (
+  sketch: Sketch,
+) {
+  as_written = sketch.preview()
+  is_warned = report.write(as_written).contains("The schedule ends at")
+  if sketch.preview("ramp 0 at 100/h").firing.reach() > as_written.firing.reach() {
+    expect is_warned
+  } else if is_warned {
+    // A lone tile gives no rates for a ramp to grow at, and the rate at 21 can round to 0.
+    expect sketch.tiles().size == 1 or sketch.temperatures().last() == 21
+  }
 }
