@@ -3,7 +3,7 @@ import codec
 import server/scenarios { CommandResult, read_file, read_file_bytes, run_command, write_file }
 import ./glazes { Glaze }
 import ./png
-import ./samples { sample_preview, two_holds }
+import ./samples { mug_and_tiles, sample_preview, seeded_mug, two_holds }
 
 const one_seed = two_holds + "chance 0\nseed 0 mm around 20 mm up\n"
 
@@ -55,6 +55,18 @@ test "a mistake in the plan exits with 1, and names its line" with scenarios {
   })
 }
 
+test "a seed that's a micrometer past a full turn exits with 1" with scenarios {
+  text = mug_and_tiles() + """
+    degrees C
+    chance 0
+    seed 251.328 mm around 50 mm up
+    start 1100
+    hold 60 min
+    """
+  stderr = "glaze: plan:6: this seed is off the mug, which is 251.327 mm around and 100 mm tall\n"
+  expect_mistake(text, stderr)
+}
+
 test "a line that's missing from the plan exits with 1, and has no number" with scenarios {
   with_plan("degrees C\nmug 9 mm across 9 mm tall\ntile 1000 grows 1 mm/h", () => {
     stderr = "glaze: plan: the plan needs a line such as `start 20`\n"
@@ -68,6 +80,20 @@ test "a missing file or a wrong option exits with 2" with scenarios {
       == CommandResult { exit_code: 2, stderr: "glaze: \"x\": no such file or folder\n" }
     expect run_command("plan --shiny").exit_code == 2
     expect run_command("--help").stdout.contains("usage")
+  })
+}
+
+test "a picture in another format, or one that's too wide, exits with 2 and saves nothing"
+    with scenarios {
+  with_plan(seeded_mug + "degrees C\nstart 1100\nhold 60 min\n", () => {
+    refused = run_command("plan -o mug.png")
+    expect refused.exit_code == 2 and refused.stdout.is_empty()
+    expect refused.stderr.contains("--out has to end in .svg or .ppm")
+    expect read_file_bytes("mug.png") is none
+    expect run_command("plan --width 20000") == CommandResult {
+      exit_code: 2,
+      stderr: "glaze: the wall would have over 40,000,000 pixels: lower --width\n",
+    }
   })
 }
 
@@ -93,6 +119,39 @@ test "saves a PPM, which is the same each time, and prints the same report" with
     _ = run_command("plan --width 71 -o b.ppm")
     _ = run_command("plan --width 71 -o c.ppm --luck 2")
     expect read_file_bytes("b.ppm") == picture and read_file_bytes("c.ppm") != picture
+  })
+}
+
+test "saves an SVG, and prints the report for the luck that was asked for" with scenarios {
+  text = """
+    mug 80 mm across 100 mm tall
+    degrees C
+    glaze rose
+    tile 1080 grows 5 mm/h
+    seed 100 mm around 50 mm up
+    start 20
+    melt 1270 at 150/h
+    ramp 1080 at 190/h
+    hold 180 min
+    ramp 600 at 120/h
+    """
+  stdout = """
+    Coverage: 22.8% of the wall (3,641 of 16,000 pixels)
+    Crystals: 29 by chance, and 1 from your 1 seed
+
+    Ring    Out to  Of wall  Line  Cause
+       1  15.00 mm    22.8%     9  held at 1080 °C for 3 h
+
+    Your tiles cover 1080 to 1080 °C. Growth outside that is unknown, and none is drawn.
+    Flag         Time  Line  Temperature
+       1    0:00-7:04     7  cooler than any tile, down to 20 °C
+       2    7:04-9:20   7-8  hotter than any tile, up to 1270 °C
+       3  12:20-16:20    10  cooler than any tile, down to 600 °C
+
+    """
+  with_plan(text, () => {
+    expect run_command("plan --width 200 --luck 7 -o mug.svg") == CommandResult { stdout }
+    expect read_file("mug.svg") is some(page) and page.starts_with("<svg ")
   })
 }
 

@@ -1,6 +1,6 @@
 import server/scenarios
 import ./main { expect_report }
-import ./samples { Move, Nearby, preview_of, sample_preview, seeded_mug }
+import ./samples { Move, Nearby, mug_and_tiles, preview_of, sample_preview, seeded_mug }
 import ./sketches { Sketch }
 import ./trials { Followed, Trial, even_paces }
 
@@ -12,6 +12,74 @@ expect clock(36_290_000) == "10:05"
 expect [0, 1, 6666, 9999, 10_000].map(part => percent(part, 10_000))
   == ["0.0%", "<0.1%", "66.7%", ">99.9%", "100.0%"]
 
+test "two holds at one temperature are one ring, in a plan from a Windows editor" with scenarios {
+  text = mug_and_tiles() + """
+    degrees C
+    chance 0
+    seed 0 mm around 50 mm up
+    seed 0 mm around 50 mm up
+    start 1100  # Already molten.
+    hold 1200 min
+    ramp 1100 at 60/h
+    hold 1200 min
+    ramp 1000 at 100/h
+    """
+  stdout = """
+    Coverage: 100.0% of the wall (16,000 of 16,000 pixels)
+    Crystals: 0 by chance, and 1 from your 2 seeds
+
+    Ring     Out to  Of wall  Line  Cause
+       1  240.00 mm   100.0%  9-11  held at 1100 °C for 40 h
+       2  244.00 mm     0.0%    12  cooled from 1100 to 1000 °C in 1 h
+
+    The whole firing stays within your tiles' 1000 to 1100 °C.
+
+    """
+  expect_report("\u{feff}" + text.replace("\n", "\r\n") + "\r\n", stdout)
+}
+
+test "a ramp leaves a ring on each side of two tiles that grow nothing" with scenarios {
+  text = """
+    mug 80 mm across 100 mm tall
+    degrees C
+    chance 0
+    tile 1000 grows 2 mm/h
+    tile 1020 grows 0 mm/h
+    tile 1040 grows 0 mm/h
+    tile 1060 grows 4 mm/h
+    tile 1100 grows 0 mm/h
+    tile 1120 grows 0 mm/h
+    start 1060
+    ramp 1000 at 20/h
+    ramp 1130 at 60/h
+    ramp 1110 at 60/h
+    ramp 1140 at 60/h
+    ramp 900 at 60/h
+    """
+  stdout = """
+    Coverage: 0.0% of the wall (0 of 16,000 pixels)
+    Crystals: 0 by chance
+
+    Ring   Out to  Of wall  Line  Cause
+       1  2.00 mm     0.0%    11  cooled from 1060 to 1040 °C in 1 h
+       2  3.00 mm     0.0%    11  cooled from 1020 to 1000 °C in 1 h
+       3  3.33 mm     0.0%    12  heated from 1000 to 1020 °C in 20 min
+       4  5.33 mm     0.0%    12  heated from 1040 to 1100 °C in 1 h
+       5  7.33 mm     0.0%    15  cooled from 1100 to 1040 °C in 1 h, after flags 1-2
+       6  7.67 mm     0.0%    15  cooled from 1020 to 1000 °C in 20 min
+
+    Your tiles cover 1000 to 1120 °C. Growth outside that is unknown, and none is drawn.
+    Flag        Time   Line  Temperature
+       1   5:00-5:20  12-13  hotter than any tile, up to 1130 °C
+       2   5:40-6:20  14-15  hotter than any tile, up to 1140 °C
+       3  8:20-10:00     15  cooler than any tile, down to 900 °C
+
+    Line 14 heats to 1140 °C, which may melt what has grown. If so, write it as `melt`.
+
+    """
+  expect_report(text, stdout)
+}
+
 test "a ring that follows unmeasured time says so" {
   report =
     write(sample_preview("ramp 1050 at 100/h\nramp 1200 at 100/h\nramp 1100 at 50/h\nhold 1 h"))
@@ -20,11 +88,55 @@ test "a ring that follows unmeasured time says so" {
   expect report.contains("held at 1100 °C for 1 h, after flag 4\n")
 }
 
+test "a ring that follows several flags names them all" {
+  // The rate is 0 from 1200 to 1210 degrees, so nothing grows between the two trips above that.
+  report = write(sample_preview("""
+    tile 1200 grows 0 mm/h
+    tile 1210 grows 0 mm/h
+    melt 1100 at 100/h
+    ramp 1300 at 100/h
+    ramp 1205 at 100/h
+    ramp 1300 at 100/h
+    ramp 1100 at 100/h
+    """))
+  expect report.contains("cooled from 1200 to 1100 °C in 1 h, after flags 4-5\n")
+}
+
 test "a firing that grows nothing says so" {
   report = write(sample_preview("melt 1300 at 100/h\nseed 9 mm around 9 mm up"))
   expect report.starts_with(
     "Coverage: 0.0% of the wall (0 of 2,840 pixels)\nCrystals: 0 by chance, and 0 from your 1 seed\n\nNo rings"
   )
+}
+
+test "with no rings, the melt is named even if no tile grows" with scenarios {
+  text = """
+    mug 80 mm across 100 mm tall
+    degrees C
+    chance 0
+    tile 1000 grows 0 mm/h
+    tile 1100 grows 0 mm/h
+    seed 100 mm around 50 mm up
+    start 20
+    melt 1270 at 250/h
+    ramp 1050 at 220/h
+    hold 60 min
+    ramp 1200 at 150/h
+    """
+  stdout = """
+    Coverage: 0.0% of the wall (0 of 16,000 pixels)
+    Crystals: 0 by chance, and 0 from your 1 seed
+
+    No rings: nothing grows after the last `melt`.
+
+    Your tiles cover 1000 to 1100 °C. Growth outside that is unknown, and none is drawn.
+    Flag       Time  Line  Temperature
+       1  0:00-3:55     8  cooler than any tile, down to 20 °C
+       2  4:19-5:46   8-9  hotter than any tile, up to 1270 °C
+       3  7:20-8:00    11  hotter than any tile, up to 1200 °C
+
+    """
+  expect_report(text, stdout)
 }
 
 test "a firing that takes no time says so" with scenarios {
@@ -42,20 +154,6 @@ test "a firing that takes no time says so" with scenarios {
 
     """
   expect_report(text, stdout)
-}
-
-test "a ring that follows several flags names them all" {
-  // The rate is 0 from 1200 to 1210 degrees, so nothing grows between the two trips above that.
-  report = write(sample_preview("""
-    tile 1200 grows 0 mm/h
-    tile 1210 grows 0 mm/h
-    melt 1100 at 100/h
-    ramp 1300 at 100/h
-    ramp 1205 at 100/h
-    ramp 1300 at 100/h
-    ramp 1100 at 100/h
-    """))
-  expect report.contains("cooled from 1200 to 1100 °C in 1 h, after flags 4-5\n")
 }
 
 test "a firing is never called within the tiles if the kiln is ever outside them" (sketch: Sketch) {

@@ -111,6 +111,43 @@ test "a melt at the end leaves no rings" with scenarios {
   expect_report(text, stdout)
 }
 
+test "a melt at full that goes nowhere is named, and so is a step that's slowed before it"
+    with scenarios {
+  text = seeded_mug + """
+    degrees C
+    unglazed 55 to 56 mm up
+    kiln cools 1060 to 1000 at 60/h
+    start 1100
+    ramp 1050 at 100/h
+    hold 60 min
+    melt 1050 at full
+    hold 120 min
+    ramp 950 at 100/h
+    """
+  stdout = """
+    Coverage: 1.0% of the wall (161 of 16,000 pixels)
+    Crystals: 0 by chance, and 1 from your 1 seed
+    Unglazed: 1.3% of the wall (200 of 16,000 pixels)
+
+    Ring    Out to  Of wall  Line  Cause
+       1   8.00 mm     0.7%    13  held at 1050 °C for 2 h
+       2  10.50 mm     0.4%    14  cooled from 1050 to 1000 °C in 50 min
+
+    Your tiles cover 1000 to 1100 °C. Growth outside that is unknown, and none is drawn.
+    Flag       Time  Line  Temperature
+       1  4:24-4:54    14  cooler than any tile, down to 950 °C
+
+    Line 12 is a `melt`, so all that grew before it is gone.
+
+    In your kiln, the firing takes at least 4 h 54 min.
+    Line       Takes  Pace
+      10      34 min  slowed by 4 min
+      14  1 h 20 min  slowed by 20 min
+
+    """
+  expect_report(text, stdout)
+}
+
 test "a stray melt is named, though the kiln stays within the tiles after it" {
   printed = seeded_report("""
     start 20
