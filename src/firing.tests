@@ -1,4 +1,5 @@
-import ./samples { Move, Nearby, fire, fire_moves, firing_of, hours, tiles_of }
+import ./minute_model { Walk }
+import ./samples { fire, firing_of, hours, tiles_of }
 
 expect fire(1100, [hours(2)]).reach() == 10 * nm_per_mm
 expect fire(1100, []).reach() == 0
@@ -37,35 +38,13 @@ test "nothing is left from before the last melt" {
   expect firing.reach() == 6 * nm_per_mm
 }
 
-// The three tiles' rate in mm an hour, written out by hand.
-fn model_rate(degrees: F64) -> F64 {
-  if degrees < 1000.0 or degrees > 1140.0 { return 0.0 }
-  if degrees <= 1100.0 { 1.0 + (degrees - 1000.0) * 0.04 } else { 5.0 - (degrees - 1100.0) * 0.05 }
-}
-
-test "matches a kiln that's followed a minute at a time" (start: Nearby, moves: List<Move>) {
-  var degrees: Int = start, minutes = 0, mm = 0.0
-  for move in moves {
-    match move {
-      :wait(count) => for _ in 0..Int(count) {
-        mm += model_rate(F64(degrees)) / 60.0
-        minutes += 1
-      }
-      :go(to) | :melt_at(to) => while degrees != to {
-        change = (to - degrees).sign()
-        mm += model_rate(F64(degrees) + F64(change) / 2.0) / 60.0
-        degrees += change
-        minutes += 1
-      }
-    }
-
-    if move is :melt_at(_) { mm = 0.0 }
-  }
-
-  firing = fire_moves(start, moves)
-  expect firing.length_ms() == minutes * 60_000
+test "matches a kiln that's followed a minute at a time" (walk: Walk) {
+  firing = firing_of(walk.plan())
+  minutes = walk.minutes()
+  expect firing.length_ms() == minutes.size * 60_000
 
   // Each span rounds down to a whole nanometer.
+  mm = minutes.last()?.mm else 0.0
   expect (F64(firing.reach()) - mm * 1e6).abs() <= F64(firing.spans.size)
 }
 

@@ -1,6 +1,7 @@
 import server/scenarios
 import ./main { expect_report }
-import ./samples { Move, Nearby, mug_and_tiles, preview_of, sample_preview, seeded_mug }
+import ./minute_model { Walk }
+import ./samples { mug_and_tiles, preview_of, sample_preview, seeded_mug }
 import ./sketches { Sketch }
 import ./trials { Followed, Trial, even_paces }
 
@@ -167,71 +168,6 @@ test "a firing with no rings is given the right reason" (sketch: Sketch) {
   expect write(sketch.preview()).lines()[3].strip_prefix("No rings: ") == sketch.why_no_rings()
 }
 
-// The model below follows the kiln a minute at a time, and shares no code with the firing. These
-// tiles are on lines 1 to 3, and the steps begin on line 7.
-const model_plan = """
-  tile 1000 grows 1 mm/h
-  tile 1100 grows 5 mm/h
-  tile 1140 grows 3 mm/h
-  mug 22.6 mm across 40 mm tall
-  chance 0
-
-  """
-
-// One minute of a firing, or a run of them. `mm` is the growth by its end.
-data Stretch { begins: Int, ends: Int, lines: (Int, Int), from: Int, to: Int, mm: F64, grows: Bool }
-
-fn Stretch.extend(edit self, next: Stretch) {
-  self = Stretch { ..next, begins: @begins, from: @from, lines: (@lines.0, next.lines.1) }
-}
-
-fn Stretch.line_text(self) -> Text {
-  if @lines.0 == @lines.1 { "{@lines.0}" } else { "{@lines.0}-{@lines.1}" }
-}
-
-fn minutes_of(start: Int, moves: [Move]) -> List<Stretch> {
-  var minutes = List<Stretch>(), degrees = start, mm = 0.0
-  for index, move in moves {
-    is_molten = not moves[index..].any(later => later is :melt_at(_))
-    (count, change) = match move {
-      :wait(length) => (Int(length), 0)
-      :go(to) | :melt_at(to) => ((to - degrees).abs(), (to - degrees).sign())
-    }
-
-    for _ in 0..count {
-      middle = F64(degrees) + F64(change) / 2.0
-      grows = is_molten and 1000.0 <= middle <= 1140.0
-      if grows {
-        mm += min(1.0 + (middle - 1000.0) * 0.04, 5.0 - (middle - 1100.0) * 0.05) / 60.0
-      }
-
-      minutes.push(Stretch {
-        begins: minutes.size,
-        ends: minutes.size + 1,
-        lines: (7 + index, 7 + index),
-        from: degrees,
-        to: degrees + change,
-        mm,
-        grows,
-      })
-
-      degrees += change
-    }
-  }
-
-  minutes
-}
-
-fn report_of(start: Nearby, moves: [Move]) -> Text {
-  steps = moves.map(move => match move {
-    :wait(minutes) => "hold {minutes} min\n"
-    :go(to) => "ramp {to} at 60/h\n"
-    :melt_at(to) => "melt {to} at 60/h\n"
-  })
-
-  write(preview_of("{model_plan}start {start}\n{steps.join("")}hold 0 min"))
-}
-
 // The rows of the table with this heading, each as its words.
 fn rows_under(report: Str, heading: Str) -> List<List<Text>> {
   lines = report.lines()
@@ -240,30 +176,20 @@ fn rows_under(report: Str, heading: Str) -> List<List<Text>> {
   lines[top + 1..top + end].map(line => line.words().map(word => "{word}"))
 }
 
-test "each ring is reported with its radius, its lines and its cause" (
-  start: Nearby,
-  moves: List<Move>,
-) {
-  check_rings(start, moves)
+test "each ring is reported with its radius, its lines and its cause" (walk: Walk) {
+  check_rings(walk)
 }
 
 test "so is each of a thousand rings, whose roundings add up" {
-  check_rings(990, List.filled_by(999, at => Move.go(if at % 2 == 0 { 1131 } else { 1009 })))
+  check_rings(Walk {
+    start: 990,
+    moves: List.filled_by(999, at => :ramp(if at % 2 == 0 { 1131 } else { 1009 })),
+  })
 }
 
-fn check_rings(start: Nearby, moves: [Move]) {
-  var expected = List<Stretch>()
-  for minute in minutes_of(start, moves).filter(minute => minute.grows) {
-    if expected.last() is some(ring)
-        and ring.ends == minute.begins
-        and (ring.lines.1 == minute.lines.1 or ring.from == ring.to == minute.to) {
-      expected[expected.size - 1].extend(minute)
-    } else {
-      expected.push(minute)
-    }
-  }
-
-  rows = rows_under(report_of(start, moves), "Ring ")
+fn check_rings(walk: Walk) {
+  expected = walk.rings()
+  rows = rows_under(write(preview_of(walk.plan())), "Ring ")
   expect rows.size == expected.size
   for index, ring in expected {
     what = match (ring.to - ring.from).sign() {
@@ -284,25 +210,12 @@ fn check_rings(start: Nearby, moves: [Move]) {
 }
 
 test "each stretch outside the tiles is reported with its time, its lines and its extreme" (
-  start: Nearby,
-  moves: List<Move>,
+  walk: Walk,
 ) {
-  // Each flag has its side, and the temperatures that it passed.
-  var expected = List<(Stretch, Bool, List<Int>)>()
-  for minute in minutes_of(start, moves) {
-    is_cool = min(minute.from, minute.to) < 1000
-    if not is_cool and max(minute.from, minute.to) <= 1140 { continue }
-    if expected.last() is some((flag, _, _)) and flag.ends == minute.begins {
-      expected[expected.size - 1].0.extend(minute)
-      expected[expected.size - 1].2.push(minute.to)
-    } else {
-      expected.push((minute, is_cool, [minute.from, minute.to]))
-    }
-  }
-
-  report = report_of(start, moves)
+  expected = walk.flags()
+  report = write(preview_of(walk.plan()))
   expect report.contains(
-    if minutes_of(start, moves).is_empty() {
+    if walk.minutes().is_empty() {
       "\nThe firing takes no time.\n"
     } else if expected.is_empty() {
       "stays within your tiles' 1000 to 1140 °C.\n"
@@ -313,15 +226,16 @@ test "each stretch outside the tiles is reported with its time, its lines and it
 
   rows = rows_under(report, "Flag ")
   expect rows.size == expected.size
-  for index, (flag, is_cool, passed) in expected {
-    time = "{clock(flag.begins * 60_000)}-{clock(flag.ends * 60_000)}"
-    how = if is_cool {
-      "cooler than any tile, down to {passed.sorted()[0]}"
+  for index, flag in expected {
+    time = "{clock(flag.stretch.begins * 60_000)}-{clock(flag.stretch.ends * 60_000)}"
+    passed = flag.passed.sorted()
+    how = if flag.is_cool {
+      "cooler than any tile, down to {passed[0]}"
     } else {
-      "hotter than any tile, up to {passed.sorted()[passed.size - 1]}"
+      "hotter than any tile, up to {passed[passed.size - 1]}"
     }
 
-    expect rows[index].join(" ") == "{index + 1} {time} {flag.line_text()} {how} °C"
+    expect rows[index].join(" ") == "{index + 1} {time} {flag.stretch.line_text()} {how} °C"
   }
 }
 
@@ -392,8 +306,13 @@ test "a kiln that's barely slower is still called slower, though it loses no who
 }
 
 test "a lone tile has no stretch whose pace could change the picture" {
-  text =
-    model_plan.replace("tile 11", "#") + "start 1100\nramp 900 at 100/h\nkiln heats 0 to 9 at 1/h"
+  text = """
+    mug 22.6 mm across 40 mm tall
+    tile 1000 grows 1 mm/h
+    kiln heats 0 to 9 at 1/h
+    start 1100
+    ramp 900 at 100/h
+    """
   expect write(preview_of(text)).ends_with("\n\nIn your kiln, the firing takes at least 2 h.\n")
 }
 
@@ -403,7 +322,13 @@ test "only all of the wall is called 100% unglazed, and none is called 0%" {
     ("0 to 1999.5", ">99.9% of the wall (283,929"),
     ("0 to 1999.501", "100.0% of the wall (284,000"),
   )
-  text = model_plan.replace("22.6 mm across 40", "11.3 mm across 2000")
-    + "start 1000\nhold 1 h\nunglazed {heights} mm up"
+  text = """
+    mug 11.3 mm across 2000 mm tall
+    tile 1000 grows 1 mm/h
+    chance 0
+    unglazed {heights} mm up
+    start 1000
+    hold 1 h
+    """
   expect write(preview_of(text, 71)).lines()[2] == "Unglazed: {figures} of 284,000 pixels)"
 }

@@ -1,5 +1,6 @@
 import ./firing { nm_per_mm }
-import ./samples { Move, Nearby, fire, fire_moves, firing_of, hours, tiles_of }
+import ./minute_model { Walk }
+import ./samples { fire, firing_of, hours, tiles_of }
 import ./trials { Trial, even_paces }
 
 // Each ring's step and its outer radius in mm.
@@ -31,8 +32,8 @@ test "a crystal that starts as a ring ends is in the next ring" {
   expect [0, 2_999_999, 3_000_000, 25_999_999].map(reach => ring_at(rings, reach)) == [0, 0, 1, 1]
 }
 
-test "rings fill a crystal with no gap or overlap" (start: Nearby, moves: List<Move>) {
-  firing = fire_moves(start, moves)
+test "rings fill a crystal with no gap or overlap" (walk: Walk) {
+  firing = firing_of(walk.plan())
   var edge = 0
   for ring in find_rings(firing) {
     expect ring.inner == edge and ring.outer > edge

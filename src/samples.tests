@@ -31,19 +31,6 @@ pub fn preview_of(text: Str, columns: Columns = 8, luck: Int = 1) -> Preview {
   Preview.new(plan.parse(text), columns, luck)
 }
 
-// A step for generated schedules, which stays near the tiles so that it often crosses their edges.
-pub type Nearby = Int where 990 <= it <= 1150
-pub type Move = wait(u8) | go(Nearby) | melt_at(Nearby)
-
-// A wait is in minutes, and every ramp takes a minute a degree.
-pub fn fire_moves(start: Nearby, moves: [Move]) -> Firing {
-  fire(start, moves.map(move => match move {
-    :wait(minutes) => Action.hold(Int(minutes) * 60_000)
-    :go(to) => Action.ramp(to, 60)
-    :melt_at(to) => Action.melt(to, 60)
-  }))
-}
-
 // A wall whose pixels are a millimeter wide, as nearly as a mug's diameter allows.
 pub fn small_wall(columns: Columns, rows: Int) -> Wall {
   across = (F64(columns * 1000) / pi).round().to_int() else panic("this is finite")
