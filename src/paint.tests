@@ -1,7 +1,7 @@
 import shading { rgb }
 import ./glazes { Glaze }
 import ./samples { preview_of, sample_preview }
-import ./sketches { Sketch }
+import ./warning_model { Sketch }
 
 // Only a crystal has any blue in it.
 fn telltale() -> Palette {
@@ -76,8 +76,8 @@ const pixel_mm = 0.25
 
 fn five_ring_preview(more_lines: Str) -> Preview { preview_of(five_rings + more_lines, columns) }
 
-// The kiln's temperature when growth had got this far, worked out by hand.
-fn degrees_at(mm: F64) -> F64 {
+// The kiln's temperature when the five rings had got this far, worked out by hand.
+fn five_rings_degrees(mm: F64) -> F64 {
   1150.0 - 75.0 * (mm - 4.0).clamp(0.0, 2.0) + 50.0 * (mm - 10.0).clamp(0.0, 2.0)
 }
 
@@ -104,7 +104,7 @@ test "a pixel shows the temperature at which it grew, or the fine line that begi
     mm = F64(arrival.reach) / 1e6
     inner = [4, 6, 10, 12].last_where(edge => F64(edge) <= mm) else -99
     pixels_in = (mm - F64(inner)) / pixel_mm
-    extra = picture.extra_blue(pixel, degrees_at(mm))
+    extra = picture.extra_blue(pixel, five_rings_degrees(mm))
     is_bright = picture.brightness(pixel) > 100
     if pixels_in >= 2.2 {
       expect extra.abs() < 1.0

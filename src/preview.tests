@@ -1,5 +1,5 @@
+import ./pace_model { Trial, odd_paces }
 import ./samples { preview_of, sample_preview }
-import ./trials { Trial, odd_paces }
 
 test "the rings share out the covered pixels" (luck: u8) {
   preview = sample_preview(luck: luck)

@@ -1,9 +1,9 @@
 import server/scenarios
 import ./main { expect_report }
 import ./minute_model { Walk }
+import ./pace_model { Followed, Trial, even_paces }
 import ./samples { mug_and_tiles, preview_of, sample_preview, seeded_mug }
-import ./sketches { Sketch }
-import ./trials { Followed, Trial, even_paces }
+import ./warning_model { Sketch }
 
 expect [59_999, 60_000, 3_599_000, 5_400_000].map(duration)
   == ["under a minute", "1 min", "1 h", "1 h 30 min"]
@@ -291,7 +291,7 @@ test "the kiln's part matches a kiln that's followed a degree at a time" (trial:
   total = duration(steps.sum(step => step.length_ms()))
   var expected: List<Text> = [if has_gap { "at least {total}." } else { "{total}." }]
   for index, step in steps {
-    notes = expected_notes(step, not steps[index..].any(later => later.melts))
+    notes = expected_notes(step, not steps[index..].any(later => later.move is :melt(_)))
     if notes.is_empty() { continue }
     if expected.size == 1 { expected.push("Line Takes Pace") }
     expected.push("{step.line} {duration(step.length_ms())} {notes.join(", ")}")

@@ -1,7 +1,7 @@
 import ./firing { nm_per_mm }
 import ./minute_model { Walk }
+import ./pace_model { Trial, even_paces }
 import ./samples { fire, firing_of, hours, tiles_of }
-import ./trials { Trial, even_paces }
 
 // Each ring's step and its outer radius in mm.
 fn summary(firing: Firing) -> List<(Int, Int)> {

@@ -1,6 +1,6 @@
+import ./pace_model { Trial, even_paces }
 import ./samples { preview_of, sample_preview, seeded_mug, two_holds }
-import ./sketches { Sketch }
-import ./trials { Trial, even_paces }
+import ./warning_model { Sketch }
 
 fn page_of(preview: Preview) -> Text {
   svg(preview, paint.paint(preview, preview.plan.glaze.palette())).replace("\u{a0}", " ")

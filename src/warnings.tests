@@ -3,7 +3,7 @@ import server/scenarios
 import ./main { expect_report }
 import ./report
 import ./samples { preview_of, sample_preview, seeded_mug }
-import ./sketches { Sketch }
+import ./warning_model { Sketch }
 
 // The report on the seeded mug. `lines` begin on line 6.
 fn seeded_report(lines: Str) -> Text { report.write(preview_of(seeded_mug + lines, 200)) }
@@ -328,7 +328,7 @@ test "the report says that the schedule ends hot just when cooling would grow mo
 ) {
   as_written = sketch.preview()
   is_warned = report.write(as_written).contains("The schedule ends at")
-  if sketch.preview("ramp 0 at 100/h").firing.reach() > as_written.firing.reach() {
+  if sketch.preview(["ramp 0 at 100/h"]).firing.reach() > as_written.firing.reach() {
     expect is_warned
   } else if is_warned {
     // A lone tile gives no rates for a ramp to grow at, and the rate at 21 can round to 0.

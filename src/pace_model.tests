@@ -1,9 +1,10 @@
-// Generated kilns and schedules, and a model that follows them a degree at a time. It's written
-// from the owner's words, and shares no code with the firing.
+// For the kiln's pace: generated kilns and schedules, and a model that follows them a degree at a
+// time. It's written from the potter's words, and shares no code with the program.
+import ./moves { Aim, Move, schedule_text }
 
 // Kiln lines and ramps end on a few marks, so that they often touch. Two of the marks are tiles.
 pub type Mark = Int where 0 <= it <= 8
-fn degrees_at(mark: Int) -> Int { 970 + 25 * mark }
+fn mark_degrees(mark: Int) -> Int { 970 + 25 * mark }
 
 // Picks one of five paces, so that two are often equal.
 pub type Gear = Int where 0 <= it <= 4
@@ -12,12 +13,11 @@ pub type Gear = Int where 0 <= it <= 4
 pub const even_paces = [20, 60, 90, 480, 100_000]
 pub const odd_paces = [7, 60, 110, 9998, 9999]
 
-// A leg is only written `at full` if all of its way is measured.
-pub data Leg { to: Mark, gear: Gear, melts: Bool, prefers_full: Bool }
-pub type Order = hold(minutes: u8) | go(Leg)
+// A ramp or melt is only written `at full` if all of its way is measured.
+pub data Goal { to: Mark, gear: Gear, prefers_full: Bool }
 
 // `heats` and `cools` have the kiln's pace from each mark to the next, if it's measured.
-pub data Trial { heats: [Gear?; 8], cools: [Gear?; 8], start: Mark, orders: List<Order> }
+pub data Trial { heats: [Gear?; 8], cools: [Gear?; 8], start: Mark, moves: List<Move<u8, Goal>> }
 
 pub data Degree { from: Int, to: Int, measured: Int?, pace: Int }
 
@@ -26,9 +26,8 @@ pub fn Degree.length_ms(self) -> Int { 3_600_000 / @pace }
 // One step of the plan. A hold has no degrees.
 pub data Followed {
   line: Int,
-  text: Text,
+  move: Move<u8, Goal>,
   start: Int,
-  melts: Bool = false,
   programmed: Int? = none,
   hold_ms: Int = 0,
   degrees: List<Degree> = [],
@@ -48,19 +47,15 @@ const glaze_lines = """
   """
 
 pub fn Trial.follow(self, paces: [Int]) -> List<Followed> {
-  var steps = List<Followed>(), now = degrees_at(@start)
-  for index, order in @orders {
-    line = 8 + index
-    match order {
-      :hold(minutes) => steps.push(Followed {
-        line,
-        text: "hold {minutes} min",
-        start: now,
-        hold_ms: Int(minutes) * 60_000,
-      })
-      :go(leg) => {
-        steps.push(@follow_leg(line, now, leg, paces))
-        now = degrees_at(leg.to)
+  var steps = List<Followed>(), now = mark_degrees(@start)
+  for index, move in @moves {
+    step = Followed { line: 8 + index, move, start: now }
+    match move {
+      :hold(minutes) => steps.push(Followed { ..step, hold_ms: Int(minutes) * 60_000 })
+      :ramp(goal) | :melt(goal) => {
+        (programmed, degrees) = @head_for(goal, now, paces)
+        steps.push(Followed { ..step, programmed, degrees })
+        now = mark_degrees(goal.to)
       }
     }
   }
@@ -68,14 +63,15 @@ pub fn Trial.follow(self, paces: [Int]) -> List<Followed> {
   steps
 }
 
-fn Trial.follow_leg(self, line: Int, start: Int, leg: Leg, paces: [Int]) -> Followed {
-  end = degrees_at(leg.to)
+// The pace that's programmed for a ramp or melt, and each degree of its way.
+fn Trial.head_for(self, goal: Goal, start: Int, paces: [Int]) -> (Int?, List<Degree>) {
+  end = mark_degrees(goal.to)
   gears = if start < end { @heats } else { @cools }
-  is_full = leg.prefers_full
+  is_full = goal.prefers_full
     and gears[(min(start, end) - 970) / 25..(max(start, end) - 970) / 25].all(
       gear => gear is not none
     )
-  number = paces[leg.gear]
+  number = paces[goal.gear]
   degrees = List.filled_by((end - start).abs(), count => {
     from = start + count * (end - start).sign()
     to = from + (end - start).sign()
@@ -84,51 +80,43 @@ fn Trial.follow_leg(self, line: Int, start: Int, leg: Leg, paces: [Int]) -> Foll
     Degree { from, to, measured, pace }
   })
 
-  text = "{verb(leg.melts)} {end} at {if is_full { "full" } else { "{number}/h" }}"
-  Followed {
-    line,
-    text,
-    start,
-    melts: leg.melts,
-    programmed: if is_full { none } else { number },
-    degrees,
-  }
-}
-
-fn verb(melts: Bool) -> Str {
-  if melts { "melt" } else { "ramp" }
+  (if is_full { none } else { number }, degrees)
 }
 
 // The plan as the potter would write it, with the kiln's lines at its end.
 pub fn Trial.plan(self, paces: [Int]) -> Text {
-  var lines = @follow(paces).map(step => step.text)
-  for band in 0..8 {
-    (cooler, hotter) = (degrees_at(band), degrees_at(band + 1))
-    if @heats[band] is some(gear) {
-      lines.push("kiln heats {cooler} to {hotter} at {paces[gear]}/h")
+  steps = @follow(paces).map(step => step.move.text(goal => Aim {
+    degrees: mark_degrees(goal.to),
+    pace: step.programmed,
+  }))
+
+  var text = glaze_lines + schedule_text(mark_degrees(@start), steps)
+  for mark in 0..8 {
+    (cooler, hotter) = (mark_degrees(mark), mark_degrees(mark + 1))
+    if @heats[mark] is some(gear) {
+      text.add("kiln heats {cooler} to {hotter} at {paces[gear]}/h\n")
     }
 
-    if @cools[band] is some(gear) {
-      lines.push("kiln cools {hotter} to {cooler} at {paces[gear]}/h")
+    if @cools[mark] is some(gear) {
+      text.add("kiln cools {hotter} to {cooler} at {paces[gear]}/h\n")
     }
   }
 
-  @plan_with(lines)
+  text
 }
 
 // The plan with no kiln lines, and each true pace written out as a ramp of its own.
 pub fn Trial.written_out(self, paces: [Int]) -> Text {
-  var lines = List<Text>()
+  var steps = List<Text>()
   for step in @follow(paces) {
-    if step.degrees.is_empty() { lines.push(step.text.replace("full", "1/h")) }
+    if step.degrees.is_empty() {
+      steps.push(step.move.text(_ => Aim { degrees: step.start, pace: step.programmed else 1 }))
+    }
+
     for run in step.degrees.chunks_by(degree => degree.pace) {
-      lines.push("{verb(step.melts)} {run[run.size - 1].to} at {run[0].pace}/h")
+      steps.push(step.move.text(_ => Aim { degrees: run[run.size - 1].to, pace: run[0].pace }))
     }
   }
 
-  @plan_with(lines)
-}
-
-fn Trial.plan_with(self, lines: [Text]) -> Text {
-  "{glaze_lines}start {degrees_at(@start)}\n{lines.join("\n")}\nhold 0 min\n"
+  glaze_lines + schedule_text(mark_degrees(@start), steps)
 }

@@ -1,5 +1,6 @@
-// Generated tiles and schedules, and a model of what the potter should be shown. It's written from
-// the owner's words, and shares no code with the program.
+// For the warnings and the growing range: generated tiles and schedules, and a model of what the
+// potter should be shown. It's written from her words, and shares no code with the program.
+import ./moves { Aim, Move, schedule_text }
 import ./preview { Preview }
 import ./samples { preview_of }
 
@@ -8,18 +9,17 @@ const places = [20, 980, 1000, 1050, 1100, 1150, 1270]
 
 // A step ends on one of those places or a degree to either side, so that edges and ties are common.
 pub type Stop = Int where 0 <= it < 21
-fn degrees_at(stop: Stop) -> Int { places[stop / 3] + stop % 3 - 1 }
+fn stop_degrees(stop: Stop) -> Int { places[stop / 3] + stop % 3 - 1 }
 
 pub type Finding = no_tile | no_growth | slow | fast
 pub type Findings = [Finding; 7] where it.any(finding => finding != :no_tile)
 pub type Minutes = Int where 0 <= it <= 30
-pub type Order = hold(Minutes) | ramp(Stop) | melt(Stop)
-pub type Orders = List<Order> where it.size <= 8
+pub type Moves = List<Move<Minutes, Stop>> where it.size <= 8
 
 pub data Sketch {
   findings: Findings,
   start: Stop,
-  orders: Orders,
+  moves: Moves,
   is_fahrenheit: Bool,
   is_seeded: Bool,
   has_slow_kiln: Bool,
@@ -65,14 +65,14 @@ fn Sketch.grows_at(self, degrees: Int) -> Bool { @rate_at(degrees) is some(rate)
 data Fired { line: Int, from: Int, to: Int, melts: Bool, can_grow: Bool }
 
 fn Sketch.follow(self) -> List<Fired> {
-  var steps = List<Fired>(), from = degrees_at(@start)
-  for index, order in @orders {
-    (to, can_grow) = match order {
+  var steps = List<Fired>(), from = stop_degrees(@start)
+  for index, move in @moves {
+    (to, can_grow) = match move {
       :hold(minutes) => (from, minutes > 0 and @grows_at(from))
-      :ramp(stop) | :melt(stop) => (degrees_at(stop), @grows_between(from, degrees_at(stop)))
+      :ramp(stop) | :melt(stop) => (stop_degrees(stop), @grows_between(from, stop_degrees(stop)))
     }
 
-    steps.push(Fired { line: 3 + index, from, to, melts: order is :melt(_), can_grow })
+    steps.push(Fired { line: 3 + index, from, to, melts: move is :melt(_), can_grow })
     from = to
   }
 
@@ -81,7 +81,7 @@ fn Sketch.follow(self) -> List<Fired> {
 
 // The kiln's temperature at the start, and after each step.
 pub fn Sketch.temperatures(self) -> List<Int> {
-  [degrees_at(@start)] + @follow().map(step => step.to)
+  [stop_degrees(@start)] + @follow().map(step => step.to)
 }
 
 // Whether any degree of the way grows a nanometer.
@@ -156,18 +156,12 @@ pub fn Sketch.trimmed(self) -> Sketch {
   Sketch { ..self, findings }
 }
 
-// The steps begin on line 3. A plan needs one, so `last_step` follows the sketch's own.
-pub fn Sketch.preview(self, last_step: Str = "hold 0 min") -> Preview {
-  var text = "degrees {if @is_fahrenheit { "F" } else { "C" }}\nstart {degrees_at(@start)}\n"
-  for order in @orders {
-    text.add(match order {
-      :hold(minutes) => "hold {minutes} min\n"
-      :ramp(to) => "ramp {degrees_at(to)} at 700/h\n"
-      :melt(to) => "melt {degrees_at(to)} at 700/h\n"
-    })
-  }
-
-  text.add("{last_step}\nmug 8 mm across 12 mm tall\n")
+// The steps begin on line 3, and `more_steps` follow the sketch's own.
+pub fn Sketch.preview(self, more_steps: [Text] = []) -> Preview {
+  steps = @moves.map(move => move.text(stop => Aim { degrees: stop_degrees(stop), pace: 700 }))
+  var text = if @is_fahrenheit { "degrees F\n" } else { "degrees C\n" }
+  text.add(schedule_text(stop_degrees(@start), steps + more_steps))
+  text.add("mug 8 mm across 12 mm tall\n")
   text.add(if @is_seeded { "chance 100\nseed 5 mm around 6 mm up\n" } else { "chance 0\n" })
   if @has_slow_kiln {
     text.add("kiln heats 990 to 1200 at 300/h\nkiln cools 1120 to 1010 at 200/h\n")
