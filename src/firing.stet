@@ -30,18 +30,46 @@ pub data Step { line: Int, action: Action }
 pub data Schedule { start: Temperature, steps: List<Step>, kiln: Kiln = Kiln.new() }
   where steps.size <= max_steps
 
-pub fn Schedule.melts(self) -> List<Step> { @steps.filter(step => step.action is :melt(_, _)) }
+// Where a step stands among the melts. Only a step after them all keeps what it grows, and with no
+// melt, that's every step.
+pub type Phase = before_a_melt | melting | after_melts
+
+// A step in its place in the schedule, with the temperatures at which it starts and ends.
+pub data Leg { step: Step, from: Temperature, to: Temperature, phase: Phase }
+
+// The index of the last step that's a melt.
+pub fn Schedule.last_melt(self) -> Size? {
+  @steps.find_last_where(step => step.action is :melt(_, _))
+}
+
+pub fn Schedule.legs(self) -> List<Leg> {
+  claim result.size == @steps.size
+  claim every index, leg in result { @has_leg(index, leg) }
+
+  last_melt = @last_melt() else -1
+  var legs = List<Leg>(), from = @start
+  for index, step in @steps {
+    invariant legs.size == index and from == @temperature_after(index)
+    invariant every done, leg in legs { @has_leg(done, leg) }
+
+    to = if step.action is :ramp(target, _) | :melt(target, _) { target } else { from }
+    phase: Phase = match step.action {
+      :melt(_, _) => :melting
+      :hold(_) | :ramp(_, _) => if index < last_melt { :before_a_melt } else { :after_melts }
+    }
+
+    legs.push(Leg { step, from, to, phase })
+    from = to
+  }
+
+  legs
+}
 
 // The temperature after the last step.
 pub fn Schedule.end(self) -> Temperature {
   claim result == @temperature_after(@steps.size)
 
-  var temperature = @start
-  for step in @steps {
-    if step.action is :ramp(to, _) | :melt(to, _) { temperature = to }
-  }
-
-  temperature
+  @legs().last()?.to else @start
 }
 
 // A hold, or a part of a ramp that keeps one pace and passes no tile's temperature, so that its
@@ -53,7 +81,7 @@ pub data Span {
   pace: Pace?,  // A hold has none.
   begins_ms: Size,
   length_ms: SpanMs,
-  is_molten: Bool,
+  phase: Phase,
   rates: (Rate, Rate)?,  // The rates at `from` and `to`, or none if either is unmeasured.
   reach_before: Size,
 }
@@ -82,7 +110,7 @@ fn ramp_ms(from: Temperature, to: Temperature, pace: DegreesPerHour) -> SpanMs {
 pub fn Span.growth_after(self, elapsed_ms: Size) -> Size {
   require elapsed_ms <= @length_ms
   claim never panics
-  claim if @rates is none or not @is_molten { result == 0 }
+  claim if @rates is none or @phase != :after_melts { result == 0 }
 
   // Growth is never faster than the faster of the two measured rates.
   claim if @rates is some((first, last)) {
@@ -90,12 +118,19 @@ pub fn Span.growth_after(self, elapsed_ms: Size) -> Size {
   }
 
   // It's the time that has passed times the mean rate in that time, rounded down just once.
-  claim if @rates is some((first, last)) and @is_molten and elapsed_ms > 0 {
+  claim if @rates is some((first, last)) and @phase == :after_melts and elapsed_ms > 0 {
     result == scaled_growth(first, last, @length_ms, elapsed_ms) / (7200 * @length_ms)
   }
 
+  if @phase == :after_melts { @growth_at_rates(elapsed_ms) } else { 0 }
+}
+
+// What the span's rates give in its first `elapsed_ms`, whether or not a melt takes it away.
+fn Span.growth_at_rates(self, elapsed_ms: Size) -> Size {
+  require elapsed_ms <= @length_ms
+
   (first, last) = @rates else return 0
-  if not @is_molten or elapsed_ms == 0 { return 0 }
+  if elapsed_ms == 0 { return 0 }
   length = i128(@length_ms)
   elapsed = i128(elapsed_ms)
   Int((2 * first * length + (last - first) * elapsed) * elapsed / (2 * ms_per_hour / 1000 * length))
@@ -118,7 +153,7 @@ pub proof fn growth_only_advances(span: Span, earlier_ms: Size, later_ms: Size) 
 
 pub fn Span.growth(self) -> Size {
   claim result
-    == if @rates is some((first, last)) and @is_molten {
+    == if @rates is some((first, last)) and @phase == :after_melts {
       (first + last) * 1000 * @length_ms / (2 * 3_600_000)
     } else {
       0
@@ -127,8 +162,10 @@ pub fn Span.growth(self) -> Size {
   @growth_after(@length_ms)
 }
 
-// What the span would grow if no melt came after it.
-pub fn Span.growth_if_molten(self) -> Size { Span { ..self, is_molten: true }.growth() }
+// What a hold or a ramp would have grown, but for a later melt.
+pub fn Span.melted_growth(self) -> Size {
+  if @phase == :before_a_melt { @growth_at_rates(@length_ms) } else { 0 }
+}
 
 pub fn Span.reach_after(self) -> Size { @reach_before + @growth() }
 
@@ -168,38 +205,38 @@ pub fn Firing.new(tiles: Tiles, schedule: Schedule) -> Firing {
   claim result.tiles == tiles
   claim schedule.is_cut_into(result.spans, schedule.steps.size)
 
-  var firing = Firing { tiles, spans: [] }, temperature = schedule.start
-  last_melt = schedule.steps.find_last_where(step => step.action is :melt(_, _))
-  for index, step in schedule.steps {
-    invariant firing.tiles == tiles and temperature == schedule.temperature_after(index)
-    invariant schedule.is_cut_into(firing.spans, index)
+  var firing = Firing { tiles, spans: [] }
+  for index, leg in schedule.legs() {
+    invariant firing.tiles == tiles and schedule.is_cut_into(firing.spans, index)
 
-    is_molten = index > (last_melt else -1)
     spec before = firing.spans
-    spec from = temperature
-    match step.action {
-      :hold(length_ms) => if length_ms > 0 {
-        firing.add(step.line, temperature, temperature, none, length_ms, is_molten)
-      }
-      :ramp(to, programmed) | :melt(to, programmed) => while temperature != to {
+    var temperature = leg.from
+    match leg.step.action {
+      :hold(length_ms) => if length_ms > 0 { firing.add(leg, leg.from, leg.to, none, length_ms) }
+      :ramp(_, programmed) | :melt(_, programmed) => while temperature != leg.to {
         invariant firing.tiles == tiles
         invariant before.size <= firing.spans.size and firing.spans[..before.size] == before
-        invariant heads_for(firing.spans[before.size..], schedule.kiln, from, to, programmed)
-        invariant ends_at(firing.spans[before.size..], from) == temperature
+        invariant heads_for(
+          firing.spans[before.size..],
+          schedule.kiln,
+          leg.from,
+          leg.to,
+          programmed,
+        )
+        invariant ends_at(firing.spans[before.size..], leg.from) == temperature
         invariant every span in firing.spans[before.size..] {
-          span.line == step.line and span.is_molten == is_molten
+          span.line == leg.step.line and span.phase == leg.phase
         }
 
-        limit = next_stop(tiles, temperature, to)
+        limit = next_stop(tiles, temperature, leg.to)
         (stop, pace) = schedule.kiln.steady_run(temperature, limit, programmed)
-        length_ms = ramp_ms(temperature, stop, pace.actual)
-        firing.add(step.line, temperature, stop, pace, length_ms, is_molten)
+        firing.add(leg, temperature, stop, pace, ramp_ms(temperature, stop, pace.actual))
         temperature = stop
       }
     }
 
-    prove carries_out(firing.spans[before.size..], schedule.kiln, step, from, is_molten)
-    proof takes_one_more(schedule, firing.spans, before.size, index, is_molten)
+    prove carries_out(firing.spans[before.size..], schedule.kiln, leg.step, leg.from, leg.phase)
+    proof takes_one_more(schedule, firing.spans, before.size, index)
   }
 
   firing
@@ -220,26 +257,26 @@ fn next_stop(tiles: Tiles, from: Temperature, to: Temperature) -> Temperature {
   passed?.temperature else to
 }
 
+// Adds the next span of this leg.
 fn Firing.add(
   edit self,
-  line: Int,
+  leg: Leg,
   from: Temperature,
   to: Temperature,
   pace: Pace?,
   length_ms: SpanMs,
-  is_molten: Bool,
 ) {
   proved require passes_no_tile(from, to, @tiles)
 
   rates = rates_of(@tiles, from, to)
   @spans.push(Span {
-    line,
+    line: leg.step.line,
     from,
     to,
     pace,
     begins_ms: @length_ms(),
     length_ms,
-    is_molten,
+    phase: leg.phase,
     rates,
     reach_before: @reach(),
   })
@@ -290,7 +327,6 @@ pub spec fn Schedule.is_cut_into(self, spans: [Span], count: Int) -> Bool {
   decreases max(count, 0)
 
   if not (0 < count <= @steps.size) { return count == 0 and spans.size == 0 }
-  is_molten = every later in count - 1..@steps.size { @steps[later].action is not :melt(_, _) }
   any cut in 0..=spans.size {
     @is_cut_into(spans[..cut], count - 1)
       and carries_out(
@@ -298,7 +334,7 @@ pub spec fn Schedule.is_cut_into(self, spans: [Span], count: Int) -> Bool {
         @kiln,
         @steps[count - 1],
         @temperature_after(count - 1),
-        is_molten,
+        @phase_of(count - 1),
       )
   }
 }
@@ -311,19 +347,34 @@ spec fn Schedule.temperature_after(self, count: Int) -> Int {
   }
 }
 
-spec fn carries_out(spans: [Span], kiln: Kiln, step: Step, from: Int, is_molten: Bool) -> Bool {
+spec fn Schedule.phase_of(self, index: Int) -> Phase {
+  if @steps.get(index)?.action is some(:melt(_, _)) { return :melting }
+  if any later, step in @steps { later > index and step.action is :melt(_, _) } {
+    return :before_a_melt
+  }
+
+  :after_melts
+}
+
+spec fn Schedule.has_leg(self, index: Int, leg: Leg) -> Bool {
+  @steps.get(index) == leg.step
+    and leg.from == @temperature_after(index)
+    and leg.to == @temperature_after(index + 1)
+    and leg.phase == @phase_of(index)
+}
+
+spec fn carries_out(spans: [Span], kiln: Kiln, step: Step, from: Int, phase: Phase) -> Bool {
   opaque
-  (every span in spans { span.line == step.line and span.is_molten == is_molten })
-    and match step.action {
-      :hold(0) => spans.size == 0
-      :hold(length_ms) => spans is [span]
-        and span.pace is none
-        and span.from == from
-        and span.to == from
-        and span.length_ms == length_ms
-      :ramp(to, pace) | :melt(to, pace) =>
-        heads_for(spans, kiln, from, to, pace) and ends_at(spans, from) == to
-    }
+  (every span in spans { span.line == step.line and span.phase == phase }) and match step.action {
+    :hold(0) => spans.size == 0
+    :hold(length_ms) => spans is [span]
+      and span.pace is none
+      and span.from == from
+      and span.to == from
+      and span.length_ms == length_ms
+    :ramp(to, pace) | :melt(to, pace) =>
+      heads_for(spans, kiln, from, to, pace) and ends_at(spans, from) == to
+  }
 }
 
 // Each span goes on from the last, gets nearer to `to`, and takes the time that its true pace says.

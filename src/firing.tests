@@ -1,8 +1,20 @@
 import ./minute_model { Walk }
-import ./samples { fire, firing_of, hours, tiles_of }
+import ./samples { fire, firing_of, hours, schedule_of, tiles_of }
 
 expect fire(1100, [hours(2)]).reach() == 10 * nm_per_mm
 expect fire(1100, []).reach() == 0
+
+test "each step starts where the last ended, and is a melt, or before one, or after them all" {
+  schedule = schedule_of(20, [:ramp(900, 60), :melt(1270, 60), hours(1), :melt(1280, 60), hours(1)])
+  expect schedule.legs().map(leg => (leg.from, leg.to, leg.phase)) == [
+    (20, 900, :before_a_melt),
+    (900, 1270, :melting),
+    (1270, 1270, :before_a_melt),
+    (1270, 1280, :melting),
+    (1280, 1280, :after_melts),
+  ]
+  expect schedule.last_melt() == 3 and schedule.end() == 1280
+}
 
 test "a ramp grows at the mean of the rates that it passes" {
   firing = fire(1000, [:ramp(1140, 20)])

@@ -102,15 +102,12 @@ pub fn parse(text: Str) -> Plan {
 
 // A step at full has only the kiln's pace to go by.
 fn check_full_steps(schedule: Schedule) {
-  var from = schedule.start
-  for step in schedule.steps {
-    :ramp(to, programmed) | :melt(to, programmed) = step.action else continue
-    if programmed is none and schedule.kiln.gaps(from, to).first() is some(gap) {
-      needed = "`kiln {direction_of(from, to).name}` line from {gap.from} to {gap.to}"
-      fail Mistake { line: step.line, message: "to go at full, this step needs a {needed}" }
+  for leg in schedule.legs() {
+    if leg.step.action is :ramp(_, none) | :melt(_, none)
+        and schedule.kiln.gaps(leg.from, leg.to).first() is some(gap) {
+      needed = "`kiln {direction_of(leg.from, leg.to).name}` line from {gap.from} to {gap.to}"
+      fail Mistake { line: leg.step.line, message: "to go at full, this step needs a {needed}" }
     }
-
-    from = to
   }
 }
 

@@ -47,7 +47,7 @@ fn share_of_wall(pixels: Size, size: Size) -> Text {
 
 fn ring_table(preview: Preview) -> Text {
   if preview.rings.is_empty() {
-    if not preview.plan.schedule.melts().is_empty() {
+    if preview.plan.schedule.last_melt() is not none {
       return "No rings: nothing grows after the last `melt`.\n"
     }
 
@@ -175,7 +175,7 @@ fn pace_notes(plan: Plan, step: [Span]) -> List<Text> {
 
 // An unmeasured pace can only change the picture after the last melt, and within the tiles.
 fn gaps_that_matter(plan: Plan, step: [Span]) -> List<Gap> {
-  if not step[0].is_molten { return [] }
+  if step[0].phase != :after_melts { return [] }
   (coolest, hottest) = (plan.tiles.coolest(), plan.tiles.hottest())
   from = step[0].from.clamp(coolest, hottest)
   to = step[step.size - 1].to.clamp(coolest, hottest)

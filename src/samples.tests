@@ -17,9 +17,13 @@ const three_tiles = tiles_of([(1000, 1000), (1100, 5000), (1140, 3000)])
 pub fn hours(count: Int) -> Action { :hold(count * ms_per_hour) }
 
 // The steps are numbered from 1.
-pub fn fire(start: Temperature, actions: [Action], tiles: Tiles = three_tiles) -> Firing {
+pub fn schedule_of(start: Temperature, actions: [Action]) -> Schedule {
   steps = List.filled_by(actions.size, index => Step { line: index + 1, action: actions[index] })
-  Firing.new(tiles, Schedule { start, steps })
+  Schedule { start, steps }
+}
+
+pub fn fire(start: Temperature, actions: [Action], tiles: Tiles = three_tiles) -> Firing {
+  Firing.new(tiles, schedule_of(start, actions))
 }
 
 pub fn firing_of(text: Str) -> Firing {

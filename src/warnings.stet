@@ -45,15 +45,9 @@ spec fn is_hottest_to_melt(peak: Span, spans: [Span], tiles: Tiles) -> Bool {
 // The last melt, if it takes away what a hold or a cooling ramp would have grown. The climb to the
 // peak passes the tiles in any firing, so what that would grow is no sign of a slip.
 pub fn stray_melt(schedule: Schedule, firing: Firing) -> Step? {
-  melts = schedule.melts()
-  melt_lines = Set.of(melts.map(melt => melt.line))
-  is_stray = firing.spans.any(
-    span => not span.is_molten
-      and span.to <= span.from
-      and not melt_lines.has(span.line)
-      and span.growth_if_molten() > 0
-  )
-  if is_stray { melts.last() } else { none }
+  last_melt = try schedule.last_melt()
+  is_stray = firing.spans.any(span => span.to <= span.from and span.melted_growth() > 0)
+  if is_stray { schedule.steps[last_melt] } else { none }
 }
 
 // The temperature that the schedule ends at, if the kiln would go on growing crystals as it cooled.

@@ -7,17 +7,15 @@ proof fn area_grows(first: Int, last: Int, length: Int, earlier: Int, later: Int
     <= scaled_growth(first, last, length, later) / (7200 * length)
 }
 
-proof fn takes_one_more(schedule: Schedule, spans: [Span], cut: Int, index: Int, is_molten: Bool) {
+proof fn takes_one_more(schedule: Schedule, spans: [Span], cut: Int, index: Int) {
   require 0 <= cut <= spans.size, 0 <= index < schedule.steps.size
   require schedule.is_cut_into(spans[..cut], index)
-  require is_molten
-    == every later in index..schedule.steps.size { schedule.steps[later].action is not :melt(_, _) }
   require carries_out(
     spans[cut..],
     schedule.kiln,
     schedule.steps[index],
     schedule.temperature_after(index),
-    is_molten,
+    schedule.phase_of(index),
   )
   claim schedule.is_cut_into(spans, index + 1)
 }
@@ -36,19 +34,16 @@ pub proof fn never_hurries(schedule: Schedule, spans: [Span], count: Int) {
   decreases max(count, 0)
 
   if count == 0 { return }
-  is_molten = every later in count - 1..schedule.steps.size {
-    schedule.steps[later].action is not :melt(_, _)
-  }
-
+  phase = schedule.phase_of(count - 1)
   from = schedule.temperature_after(count - 1)
   prove every cut in 0..=spans.size {
     if schedule.is_cut_into(spans[..cut], count - 1)
-        and carries_out(spans[cut..], schedule.kiln, schedule.steps[count - 1], from, is_molten) {
+        and carries_out(spans[cut..], schedule.kiln, schedule.steps[count - 1], from, phase) {
       every span in spans { schedule.allows(span) }
     }
   } by {
     never_hurries(schedule, spans[..cut], count - 1)
-    step_never_hurries(schedule, spans[cut..], count - 1, from, is_molten)
+    step_never_hurries(schedule, spans[cut..], count - 1, from, phase)
   }
 }
 
@@ -57,9 +52,9 @@ proof fn step_never_hurries(
   spans: [Span],
   index: Int,
   from: Int,
-  is_molten: Bool,
+  phase: Phase,
 ) {
   require 0 <= index < schedule.steps.size
-  require carries_out(spans, schedule.kiln, schedule.steps[index], from, is_molten)
+  require carries_out(spans, schedule.kiln, schedule.steps[index], from, phase)
   claim every span in spans { schedule.allows(span) }
 }
