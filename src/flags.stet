@@ -1,11 +1,15 @@
 // Finds the stretches of a firing that the test tiles say nothing about.
 import ./firing { Firing, Span }
+import ./period { Period }
 import ./tiles { Temperature }
 
 pub type Side = too_cool | too_hot
 
 // A run of unmeasured spans on one side of the tiles. `first` and `last` index the firing's spans.
 pub data Flag { side: Side, first: Size, last: Size }
+
+fn Flag.spans(self, firing: Firing) -> [Span] { firing.spans[@first..=@last] }
+pub fn Flag.period(self, firing: Firing) -> Period { Period.of(@spans(firing)) }
 
 pub fn find_flags(firing: Firing) -> List<Flag> {
   claim are_flags_of(result, firing)
@@ -50,7 +54,7 @@ spec fn is_flagged(flags: [Flag], at: Int) -> Bool {
 
 // The temperature that's furthest from the tiles.
 pub fn Flag.extreme(self, firing: Firing) -> Temperature {
-  temperatures = firing.spans[@first..=@last].flat_map(span => [span.from, span.to])
+  temperatures = @spans(firing).flat_map(span => [span.from, span.to])
   extreme = match @side {
     :too_cool => temperatures.min()
     :too_hot => temperatures.max()

@@ -5,7 +5,8 @@ test "a whole firing is flagged on the way up, at the peak and on the way down" 
   flags = find_flags(firing)
   expect flags.map(flag => (flag.side, flag.extreme(firing)))
     == [(:too_cool, 20), (:too_hot, 1270), (:too_cool, 600)]
-  expect firing.spans[flags[1].first].line == 1 and firing.spans[flags[1].last].line == 3
+  peak = flags[1].period(firing)
+  expect (peak.first_line, peak.last_line, peak.from, peak.to) == (1, 3, 1140, 1140)
 }
 
 test "the tiles' own temperatures aren't flagged, and one degree beyond them is" {

@@ -3,9 +3,9 @@ import unicode
 import ./firing { Firing, Span, nm_per_mm }
 import ./flags { Flag }
 import ./kiln { Gap }
+import ./period { Period }
 import ./plan { Plan, Scale }
 import ./preview { Preview }
-import ./rings { Ring }
 import ./warnings
 
 pub fn write(preview: Preview) -> Text {
@@ -57,12 +57,13 @@ fn ring_table(preview: Preview) -> Text {
   sizes = preview.ring_sizes()
   var rows: List<List<Text>> = [["Ring", "Out to", "Of wall", "Line", "Cause"]]
   for index, ring in preview.rings {
+    period = ring.period(preview.firing)
     rows.push([
       "{index + 1}",
       millimeters(ring.outer),
       percent(sizes[index], preview.owners.size),
-      lines(preview.firing.spans[ring.first], preview.firing.spans[ring.last]),
-      cause(preview.firing, preview.plan.scale, ring) + interruption(preview, index),
+      lines(period),
+      cause(period, preview.plan.scale) + interruption(preview, index),
     ])
   }
 
@@ -82,13 +83,12 @@ fn interruption(preview: Preview, index: Size) -> Text {
   }
 }
 
-fn cause(firing: Firing, scale: Scale, ring: Ring) -> Text {
-  first = firing.spans[ring.first]
-  last = firing.spans[ring.last]
-  length = duration(last.ends_ms() - first.begins_ms)
-  if first.is_hold() { return "held at {first.from} {scale.symbol} for {length}" }
-  direction = if last.to < first.from { "cooled" } else { "heated" }
-  "{direction} from {first.from} to {last.to} {scale.symbol} in {length}"
+// A ring is one ramp, or holds at one temperature.
+fn cause(ring: Period, scale: Scale) -> Text {
+  length = duration(ring.length_ms())
+  if ring.from == ring.to { return "held at {ring.from} {scale.symbol} for {length}" }
+  direction = if ring.to < ring.from { "cooled" } else { "heated" }
+  "{direction} from {ring.from} to {ring.to} {scale.symbol} in {length}"
 }
 
 fn flag_list(firing: Firing, scale: Scale, all_flags: [Flag]) -> Text {
@@ -100,8 +100,7 @@ fn flag_list(firing: Firing, scale: Scale, all_flags: [Flag]) -> Text {
 
   var rows: List<List<Text>> = [["Flag", "Time", "Line", "Temperature"]]
   for index, flag in all_flags {
-    first = firing.spans[flag.first]
-    last = firing.spans[flag.last]
+    period = flag.period(firing)
     how = match flag.side {
       :too_cool => "cooler than any tile, down to"
       :too_hot => "hotter than any tile, up to"
@@ -109,8 +108,8 @@ fn flag_list(firing: Firing, scale: Scale, all_flags: [Flag]) -> Text {
 
     rows.push([
       "{index + 1}",
-      "{clock(first.begins_ms)}-{clock(last.ends_ms())}",
-      lines(first, last),
+      "{clock(period.begins_ms)}-{clock(period.ends_ms)}",
+      lines(period),
       "{how} {flag.extreme(firing)} {scale.symbol}",
     ])
   }
@@ -182,8 +181,9 @@ fn gaps_that_matter(plan: Plan, step: [Span]) -> List<Gap> {
   plan.schedule.kiln.gaps(from, to)
 }
 
-fn lines(first: Span, last: Span) -> Text {
-  if first.line == last.line { "{first.line}" } else { "{first.line}-{last.line}" }
+fn lines(period: Period) -> Text {
+  (first, last) = (period.first_line, period.last_line)
+  if first == last { "{first}" } else { "{first}-{last}" }
 }
 
 // Only all of the wall is called 100%, and only none of it 0%.

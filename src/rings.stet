@@ -1,9 +1,13 @@
 // Divides a crystal into rings, each of which grew during one hold or one ramp.
 import ./firing { Firing, Span }
+import ./period { Period }
 
 // `first` and `last` index the firing's spans. The ring covers the reaches from `inner` up to,
 // but not including, `outer`.
 pub data Ring { first: Size, last: Size, inner: Size, outer: Size }
+
+pub fn Ring.spans(self, firing: Firing) -> [Span] { firing.spans[@first..=@last] }
+pub fn Ring.period(self, firing: Firing) -> Period { Period.of(@spans(firing)) }
 
 // The rings from the center outward.
 pub fn find_rings(firing: Firing) -> List<Ring> {

@@ -5,7 +5,7 @@ import ./samples { fire, firing_of, hours, tiles_of }
 
 // Each ring's step and its outer radius in mm.
 fn summary(firing: Firing) -> List<(Int, Int)> {
-  find_rings(firing).map(ring => (firing.spans[ring.first].line, ring.outer / nm_per_mm))
+  find_rings(firing).map(ring => (ring.period(firing).first_line, ring.outer / nm_per_mm))
 }
 
 test "each hold and each ramp leaves a ring, even a ramp that passes a tile" {
@@ -45,7 +45,7 @@ test "rings fill a crystal with no gap or overlap" (walk: Walk) {
 
 test "a change of pace makes no new ring" (trial: Trial) {
   firing = firing_of(trial.plan(even_paces))
-  lines = find_rings(firing).map(ring => firing.spans[ring.first].line)
+  lines = find_rings(firing).map(ring => ring.period(firing).first_line)
   expect Set.of(lines).size == lines.size
 }
 

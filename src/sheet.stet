@@ -113,7 +113,7 @@ fn Frame.y(self, degrees: Int) -> F64 {
 // Closes in on the part that grows crystals, which would be a sliver of the whole firing.
 fn frame_of(preview: Preview) -> Frame {
   firing = preview.firing
-  [innermost, ..] = preview.rings else {
+  (some(innermost), some(outermost)) = (preview.rings.first(), preview.rings.last()) else {
     top = firing.spans.map(span => max(span.from, span.to)).max() else 0
     return Frame {
       left_ms: 0.0,
@@ -123,8 +123,8 @@ fn frame_of(preview: Preview) -> Frame {
     }
   }
 
-  begins = F64(firing.spans[innermost.first].begins_ms)
-  ends = F64(firing.spans[preview.rings[preview.rings.size - 1].last].ends_ms())
+  begins = F64(innermost.period(firing).begins_ms)
+  ends = F64(outermost.period(firing).ends_ms)
   spare_ms = (ends - begins) / 12.0
   range = preview.growing_range
   spare_degrees = 10.0 + F64(range.hottest - range.coolest) / 4.0
@@ -175,12 +175,11 @@ fn ring_bands(preview: Preview, frame: Frame) -> List<Html> {
   palette = preview.plan.glaze.palette()
   var bands = List<Html>()
   for index, ring in preview.rings {
-    first = preview.firing.spans[ring.first]
-    last = preview.firing.spans[ring.last]
-    left = frame.x(first.begins_ms)
-    right = frame.x(last.ends_ms())
-    color = palette.crystal(paint.warmth(preview, F32(first.from + last.to) / 2.0))
-    curve = outline(preview.firing.spans[ring.first..=ring.last], frame)
+    period = ring.period(preview.firing)
+    left = frame.x(period.begins_ms)
+    right = frame.x(period.ends_ms)
+    color = palette.crystal(paint.warmth(preview, F32(period.from + period.to) / 2.0))
+    curve = outline(ring.spans(preview.firing), frame)
     bands.push("""
       <polygon points="{left},{chart_height} {curve} {right},{chart_height}" fill="#{codec.hex(paint.to_bytes(color))}" stroke="#fff"/>
       """)
