@@ -135,6 +135,15 @@ spec fn is_in(owner: Arrival?, ring: Ring) -> Bool {
   owner is some(arrival) and ring.inner <= arrival.reach < ring.outer
 }
 
+// The flags between this ring and the one inside it, where a real crystal may have a ring that the
+// picture lacks. Returns the index of the first, and of the one after the last.
+pub fn Preview.flags_before_ring(self, index: Size) -> (Size, Size) {
+  if index == 0 { return (0, 0) }
+  first = @flags.partition_point(flag => flag.first < @rings[index - 1].last)
+  end = @flags.partition_point(flag => flag.first < @rings[index].first)
+  (first, end)
+}
+
 // How many crystals got started, of those that the potter seeded and of those left to chance.
 pub fn Preview.started(self) -> (Size, Size) {
   var seeded = 0, by_chance = 0

@@ -1,21 +1,23 @@
 // Words the report for the potter.
 import unicode
-import ./firing { Firing, Span, nm_per_mm }
-import ./flags { Flag }
-import ./kiln { Gap }
+import ./firing { nm_per_mm }
+import ./pacing { StepPace, find_pacing }
 import ./period { Period }
-import ./plan { Plan, Scale }
+import ./plan { Scale }
 import ./preview { Preview }
 import ./warnings
 
+// Each part ends its last line, or is empty if it has nothing to say. A blank line goes between
+// them.
 pub fn write(preview: Preview) -> Text {
-  [
+  parts = [
     summary(preview),
-    ring_table(preview),
-    flag_list(preview.firing, preview.plan.scale, preview.flags),
-  ].join("\n")
-    + warning_part(preview)
-    + kiln_part(preview)
+    ring_part(preview),
+    flag_part(preview),
+    warning_part(preview),
+    kiln_part(preview),
+  ]
+  parts.filter(part => not part.is_empty()).join("\n")
 }
 
 fn summary(preview: Preview) -> Text {
@@ -45,7 +47,7 @@ fn share_of_wall(pixels: Size, size: Size) -> Text {
   "{percent(pixels, size)} of the wall ({pixels.with_commas()} of {size.with_commas()} pixels)"
 }
 
-fn ring_table(preview: Preview) -> Text {
+fn ring_part(preview: Preview) -> Text {
   if preview.rings.is_empty() {
     if preview.plan.schedule.last_melt() is not none {
       return "No rings: nothing grows after the last `melt`.\n"
@@ -70,12 +72,9 @@ fn ring_table(preview: Preview) -> Text {
   unicode.format_table(rows, [:right, :right, :right, :right, :left])
 }
 
-// Names the flags between this ring and the one inside it, where a real crystal may have a ring
-// that the picture lacks.
+// Names the flags between this ring and the one inside it.
 fn interruption(preview: Preview, index: Size) -> Text {
-  if index == 0 { return "" }
-  first = preview.flags.partition_point(flag => flag.first < preview.rings[index - 1].last)
-  end = preview.flags.partition_point(flag => flag.first < preview.rings[index].first)
+  (first, end) = preview.flags_before_ring(index)
   match end - first {
     0 => ""
     1 => ", after flag {end}"
@@ -91,15 +90,17 @@ fn cause(ring: Period, scale: Scale) -> Text {
   "{direction} from {ring.from} to {ring.to} {scale.symbol} in {length}"
 }
 
-fn flag_list(firing: Firing, scale: Scale, all_flags: [Flag]) -> Text {
+fn flag_part(preview: Preview) -> Text {
+  firing = preview.firing
+  scale = preview.plan.scale
   if firing.length_ms() == 0 { return "The firing takes no time.\n" }
   range = "{firing.tiles.coolest()} to {firing.tiles.hottest()} {scale.symbol}"
-  if all_flags.is_empty() {
+  if preview.flags.is_empty() {
     return "The whole firing stays within your tiles' {range}.\n"
   }
 
   var rows: List<List<Text>> = [["Flag", "Time", "Line", "Temperature"]]
-  for index, flag in all_flags {
+  for index, flag in preview.flags {
     period = flag.period(firing)
     how = match flag.side {
       :too_cool => "cooler than any tile, down to"
@@ -137,48 +138,37 @@ fn warning_part(preview: Preview) -> Text {
     )
   }
 
-  if part.is_empty() { "" } else { "\n{part}" }
+  part
 }
 
 // How long the firing really takes, and the steps whose pace is the kiln's or isn't measured.
 fn kiln_part(preview: Preview) -> Text {
-  kiln = preview.plan.schedule.kiln
-  if kiln.is_unmeasured() { return "" }
+  found = find_pacing(preview.plan.schedule.kiln, preview.firing) else return ""
+  at_least = if found.has_gap { "at least " } else { "" }
+  total = "In your kiln, the firing takes {at_least}{duration(preview.firing.length_ms())}.\n"
+  if found.notable_steps.is_empty() { return total }
 
-  var rows: List<List<Text>> = [["Line", "Takes", "Pace"]], has_gap = false
-  for step in preview.firing.spans.chunks_by(span => span.line) {
-    (first, last) = (step[0], step[step.size - 1])
-    has_gap = has_gap or not kiln.gaps(first.from, last.to).is_empty()
-    notes = pace_notes(preview.plan, step)
-    if notes.is_empty() { continue }
-    rows.push(["{first.line}", duration(last.ends_ms() - first.begins_ms), notes.join(", ")])
+  var rows: List<List<Text>> = [["Line", "Takes", "Pace"]]
+  for step in found.notable_steps {
+    rows.push([
+      lines(step.period),
+      duration(step.period.length_ms()),
+      pace_notes(step, preview.plan.scale),
+    ])
   }
 
-  at_least = if has_gap { "at least " } else { "" }
-  listed = if rows.size == 1 { "" } else { unicode.format_table(rows, [:right, :right, :left]) }
-  "\nIn your kiln, the firing takes {at_least}{duration(preview.firing.length_ms())}.\n{listed}"
+  total + unicode.format_table(rows, [:right, :right, :left])
 }
 
-// `step` is all of one step's spans.
-fn pace_notes(plan: Plan, step: [Span]) -> List<Text> {
+fn pace_notes(step: StepPace, scale: Scale) -> Text {
   var notes = List<Text>()
-  if step[0].pace is some(pace) and pace.programmed is none { notes.push("full") }
-  losses = step.filter_map(span => span.lost_ms())
-  if not losses.is_empty() { notes.push("slowed by {duration(losses.sum())}") }
-  for gap in gaps_that_matter(plan, step) {
-    notes.push("not measured from {gap.from} to {gap.to} {plan.scale.symbol}")
+  if step.is_full { notes.push("full") }
+  if step.lost_ms is some(lost_ms) { notes.push("slowed by {duration(lost_ms)}") }
+  for gap in step.gaps {
+    notes.push("not measured from {gap.from} to {gap.to} {scale.symbol}")
   }
 
-  notes
-}
-
-// An unmeasured pace can only change the picture after the last melt, and within the tiles.
-fn gaps_that_matter(plan: Plan, step: [Span]) -> List<Gap> {
-  if step[0].phase != :after_melts { return [] }
-  (coolest, hottest) = (plan.tiles.coolest(), plan.tiles.hottest())
-  from = step[0].from.clamp(coolest, hottest)
-  to = step[step.size - 1].to.clamp(coolest, hottest)
-  plan.schedule.kiln.gaps(from, to)
+  notes.join(", ")
 }
 
 fn lines(period: Period) -> Text {

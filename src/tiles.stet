@@ -40,6 +40,11 @@ pub fn Tiles.hottest(self) -> Temperature {
 
 pub data Range { coolest: Temperature, hottest: Temperature }
 
+// The temperature in the range that's nearest to this one.
+pub fn Range.nearest(self, temperature: Temperature) -> Temperature {
+  temperature.clamp(@coolest, @hottest)
+}
+
 pub fn Tiles.covered_range(self) -> Range { Range { coolest: @coolest(), hottest: @hottest() } }
 
 // From the coolest tile that grows to the hottest, and on to the next tile at each end, since the
