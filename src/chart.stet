@@ -6,12 +6,13 @@ import ./paint
 import ./preview { Preview }
 import ./report
 import ./ruler { round_step }
+import ./tiles { Range }
 
 pub const width = 1200.0
 pub const height = 230.0
 
-// The times and temperatures at the chart's edges.
-data Frame { left_ms: F64, right_ms: F64, bottom: F64, top: F64 }
+// The times and temperatures at the chart's edges, and the range whose two ends are labeled.
+data Frame { left_ms: F64, right_ms: F64, bottom: F64, top: F64, labeled: Range }
 
 fn Frame.x(self, ms: Int) -> F64 {
   (width * (F64(ms) - @left_ms) / (@right_ms - @left_ms)).round_to(1)
@@ -21,16 +22,19 @@ fn Frame.y(self, degrees: Int) -> F64 {
   (height * (@top - F64(degrees)) / (@top - @bottom)).round_to(1)
 }
 
-// Closes in on the part that grows crystals, which would be a sliver of the whole firing.
+// Closes in on the part that grows crystals, which would be a sliver of the whole firing. With no
+// rings, it shows all of the firing and all of the tiles.
 fn frame_of(preview: Preview) -> Frame {
   firing = preview.firing
   (some(innermost), some(outermost)) = (preview.rings.first(), preview.rings.last()) else {
+    covered = firing.tiles.covered_range()
     top = firing.spans.map(span => max(span.from, span.to)).max() else 0
     return Frame {
       left_ms: 0.0,
       right_ms: F64(max(firing.length_ms(), 1)),
       bottom: -20.0,
-      top: F64(max(top, firing.tiles.hottest()) + 50),
+      top: F64(max(top, covered.hottest) + 50),
+      labeled: covered,
     }
   }
 
@@ -44,15 +48,14 @@ fn frame_of(preview: Preview) -> Frame {
     right_ms: ends + spare_ms,
     bottom: F64(range.coolest) - spare_degrees,
     top: F64(range.hottest) + spare_degrees,
+    labeled: range,
   }
 }
 
 pub fn draw(preview: Preview) -> Html {
   frame = frame_of(preview)
-  tiles = preview.firing.tiles
-  hottest = frame.y(tiles.hottest())
-  coolest = frame.y(tiles.coolest())
-  labeled = if preview.rings.is_empty() { tiles.covered_range() } else { preview.growing_range }
+  covered = preview.firing.tiles.covered_range()
+  (white_top, white_bottom) = (frame.y(covered.hottest), frame.y(covered.coolest))
   legend = if preview.plan.schedule.kiln.is_unmeasured() {
     ""
   } else {
@@ -63,11 +66,11 @@ pub fn draw(preview: Preview) -> Html {
     <text y="-12">The firing, in {preview.plan.scale.symbol} and hours. Each ring is under its own step. No tile covers the pink bands.{legend}</text>
     <svg width="{width}" height="{height}">
     <rect width="{width}" height="{height}" fill="#f8dfda"/>
-    <rect y="{hottest}" width="{width}" height="{coolest - hottest}" fill="#fff"/>
+    <rect y="{white_top}" width="{width}" height="{white_bottom - white_top}" fill="#fff"/>
     {ring_fills(preview, frame)}{preview.firing.spans.map(span => stroke(span, frame))}
     </svg>
-    <text x="-6" y="{frame.y(labeled.hottest) + 4.0}" text-anchor="end">{labeled.hottest}</text>
-    <text x="-6" y="{frame.y(labeled.coolest) + 4.0}" text-anchor="end">{labeled.coolest}</text>
+    {degree_label(frame.labeled.hottest, frame)}
+    {degree_label(frame.labeled.coolest, frame)}
     {time_labels(preview, frame)}
     """
 }
@@ -114,6 +117,12 @@ fn outline(spans: [Span], frame: Frame) -> Text {
   }
 
   points
+}
+
+fn degree_label(degrees: Int, frame: Frame) -> Html {
+  """
+    <text x="-6" y="{frame.y(degrees) + 4.0}" text-anchor="end">{degrees}</text>
+    """
 }
 
 fn time_labels(preview: Preview, frame: Frame) -> List<Html> {

@@ -171,8 +171,7 @@ pub fn Span.reach_after(self) -> Size { @reach_before + @growth() }
 
 // A span has rates just when the tiles cover all of it, and they're the tiles' own.
 spec fn is_honest(span: Span, tiles: Tiles) -> Bool {
-  is_covered =
-    tiles.coolest() <= min(span.from, span.to) and max(span.from, span.to) <= tiles.hottest()
+  is_covered = tiles.covered_range().has(span.from) and tiles.covered_range().has(span.to)
   match span.rates {
     some((first, last)) =>
       is_covered and tiles.rate_at(span.from) == first and tiles.rate_at(span.to) == last

@@ -94,7 +94,8 @@ fn flag_part(preview: Preview) -> Text {
   firing = preview.firing
   scale = preview.plan.scale
   if firing.length_ms() == 0 { return "The firing takes no time.\n" }
-  range = "{firing.tiles.coolest()} to {firing.tiles.hottest()} {scale.symbol}"
+  covered = firing.tiles.covered_range()
+  range = "{covered.coolest} to {covered.hottest} {scale.symbol}"
   if preview.flags.is_empty() {
     return "The whole firing stays within your tiles' {range}.\n"
   }

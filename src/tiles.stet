@@ -24,28 +24,23 @@ pub fn Tiles.of(tiles: [Tile]) -> Tiles? {
   Tiles { all }
 }
 
-pub fn Tiles.coolest(self) -> Temperature {
-  claim every tile in @all { result <= tile.temperature }
-  claim any tile in @all { result == tile.temperature }
-
-  @all[0].temperature
-}
-
-pub fn Tiles.hottest(self) -> Temperature {
-  claim every tile in @all { result >= tile.temperature }
-  claim any tile in @all { result == tile.temperature }
-
-  @all[@all.size - 1].temperature
-}
-
 pub data Range { coolest: Temperature, hottest: Temperature }
+
+pub spec fn Range.has(self, temperature: Int) -> Bool { @coolest <= temperature <= @hottest }
 
 // The temperature in the range that's nearest to this one.
 pub fn Range.nearest(self, temperature: Temperature) -> Temperature {
   temperature.clamp(@coolest, @hottest)
 }
 
-pub fn Tiles.covered_range(self) -> Range { Range { coolest: @coolest(), hottest: @hottest() } }
+// From the coolest tile to the hottest.
+pub fn Tiles.covered_range(self) -> Range {
+  claim every tile in @all { result.has(tile.temperature) }
+  claim any tile in @all { tile.temperature == result.coolest }
+  claim any tile in @all { tile.temperature == result.hottest }
+
+  Range { coolest: @all[0].temperature, hottest: @all[@all.size - 1].temperature }
+}
 
 // From the coolest tile that grows to the hottest, and on to the next tile at each end, since the
 // rate only falls to 0 there. If no tile grows, it spans them all.
@@ -69,8 +64,6 @@ pub fn Tiles.growing_range(self) -> Range {
   }
 }
 
-spec fn Range.has(self, temperature: Int) -> Bool { @coolest <= temperature <= @hottest }
-
 // The tile is at most one below a tile that grows, and at most one above one.
 spec fn is_near_growth(tiles: [Tile], at: Int) -> Bool {
   (any i, tile in tiles { tile.rate > 0 and i <= at + 1 })
@@ -87,7 +80,7 @@ pub spec fn Tiles.grows_at(self, temperature: Temperature) -> Bool {
 // Reads the rate off a straight line between the tiles on either side. Returns none beyond the
 // coolest or the hottest tile.
 pub fn Tiles.rate_at(self, temperature: Temperature) -> Rate? {
-  claim (result is not none) == (@coolest() <= temperature <= @hottest())
+  claim (result is not none) == @covered_range().has(temperature)
   claim every tile in @all {
     if tile.temperature == temperature { result == tile.rate }
   }
