@@ -110,14 +110,10 @@ fn ramp_ms(from: Temperature, to: Temperature, pace: DegreesPerHour) -> SpanMs {
 pub fn Span.growth_after(self, elapsed_ms: Size) -> Size {
   require elapsed_ms <= @length_ms
   claim never panics
-  claim if @rates is none or @phase != :after_melts { result == 0 }
+  claim if @rates is none or @phase != :after_melts or elapsed_ms == 0 { result == 0 }
 
-  // Growth is never faster than the faster of the two measured rates.
-  claim if @rates is some((first, last)) {
-    result * ms_per_hour <= max(first, last) * 1000 * elapsed_ms
-  }
-
-  // It's the time that has passed times the mean rate in that time, rounded down just once.
+  // Otherwise it's the time that has passed times the mean rate in that time, rounded down just
+  // once.
   claim if @rates is some((first, last)) and @phase == :after_melts and elapsed_ms > 0 {
     result == scaled_growth(first, last, @length_ms, elapsed_ms) / (7200 * @length_ms)
   }

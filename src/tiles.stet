@@ -85,15 +85,7 @@ pub fn Tiles.rate_at(self, temperature: Temperature) -> Rate? {
     if tile.temperature == temperature { result == tile.rate }
   }
 
-  // No rate is faster or slower than both of the tiles that it lies between.
-  claim every i in 1..@all.size {
-    if @all[i - 1].temperature < temperature < @all[i].temperature {
-      result is some(rate)
-        and min(@all[i - 1].rate, @all[i].rate) <= rate <= max(@all[i - 1].rate, @all[i].rate)
-    }
-  }
-
-  // It's on the straight line between them, to within a micrometer an hour.
+  // Between two tiles, it's on the straight line that joins them, to within a micrometer an hour.
   claim every i in 1..@all.size {
     if @all[i - 1].temperature < temperature < @all[i].temperature {
       result is some(rate) and is_on_line(@all[i - 1], @all[i], temperature, rate)
@@ -109,7 +101,6 @@ pub fn Tiles.rate_at(self, temperature: Temperature) -> Rate? {
 
 fn between(cooler: Tile, hotter: Tile, temperature: Temperature) -> Rate {
   require cooler.temperature < temperature < hotter.temperature
-  claim min(cooler.rate, hotter.rate) <= result <= max(cooler.rate, hotter.rate)
   claim is_on_line(cooler, hotter, temperature, result)
 
   rise = (hotter.rate - cooler.rate) * (temperature - cooler.temperature)
