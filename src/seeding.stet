@@ -30,7 +30,8 @@ pub fn Seeding.crystals(self, firing: Firing, wall: Wall, luck: Int) -> List<Cry
   seeded + by_chance(firing, wall, @chance, luck)
 }
 
-// Each seed has its crystal, and any others start while something can grow.
+// Each seed has its crystal, born at a reach of 0. There are others only if `chance` is above 0,
+// and each is born at a reach that growth got to.
 pub spec fn Seeding.accounts_for(self, crystals: [Crystal], firing: Firing, wall: Wall) -> Bool {
   @seeds.size <= crystals.size
     and (if @chance == 0 { crystals.size == @seeds.size })
@@ -38,12 +39,15 @@ pub spec fn Seeding.accounts_for(self, crystals: [Crystal], firing: Firing, wall
       if index < @seeds.size {
         wall.is_under(crystal.center, @seeds[index]) and crystal.born == 0
       } else {
-        starts_during_growth(crystal, firing)
+        has_possible_birth_reach(crystal, firing)
       }
     }
 }
 
-spec fn starts_during_growth(crystal: Crystal, firing: Firing) -> Bool {
+// This bounds how far growth had got at the crystal's birth, and doesn't say when that was. The
+// reach stands still while nothing grows, so a start before the melt or outside the tiles could
+// meet it too. Only the tests rule those out.
+spec fn has_possible_birth_reach(crystal: Crystal, firing: Firing) -> Bool {
   any span in firing.spans {
     span.growth() > 0 and span.reach_before <= crystal.born <= span.reach_before + span.growth()
   }
@@ -58,7 +62,7 @@ fn new_crystal(center: Size, born: Size, edit rng: random.Rng) -> Crystal {
 fn by_chance(firing: Firing, wall: Wall, chance: Chance, luck: Int) -> List<Crystal> {
   claim if chance == 0 { succeeds and result.is_empty() }
   claim if succeeds {
-    every crystal in result { starts_during_growth(crystal, firing) }
+    every crystal in result { has_possible_birth_reach(crystal, firing) }
   }
 
   var crystals = List<Crystal>(), rng = random.stream(luck, 1)

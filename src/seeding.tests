@@ -64,6 +64,28 @@ test "chance picks the same spots for any schedule and any width" {
 }
 
 test "nothing starts before the melt, or at an unmeasured temperature" {
+  // All that grows is two hours at an end of the tiles, with time beyond it before, between and
+  // after.
+  (edge, beyond) = each((1140, 1200), (1000, 900))
+  firing = fire(1100, [
+    hours(5),
+    :melt(beyond, 60),
+    hours(5),
+    :ramp(edge, 60),
+    hours(1),
+    :ramp(beyond, 60),
+    hours(5),
+    :ramp(edge, 60),
+    hours(1),
+    :ramp(beyond, 60),
+    hours(5),
+  ])
+  in_those_hours = busy.crystals(fire(edge, [hours(1), hours(1)]), test_wall(), 1)
+  expect not in_those_hours.is_empty()
+  expect busy.crystals(firing, test_wall(), 1) == in_those_hours
+}
+
+test "a firing that grows nothing starts nothing" {
   firing = fire(1100, [hours(5), :melt(1200, 60), hours(5)])
   expect busy.crystals(firing, test_wall(), 1).is_empty()
 }
