@@ -148,19 +148,22 @@ pub proof fn growth_only_advances(span: Span, earlier_ms: Size, later_ms: Size) 
 }
 
 pub fn Span.growth(self) -> Size {
-  claim result
-    == if @rates is some((first, last)) and @phase == :after_melts {
-      (first + last) * 1000 * @length_ms / (2 * 3_600_000)
-    } else {
-      0
-    }
+  claim result == if @phase == :after_melts { whole_growth(self) } else { 0 }
 
   @growth_after(@length_ms)
 }
 
 // What a hold or a ramp would have grown, but for a later melt.
 pub fn Span.melted_growth(self) -> Size {
+  claim result == if @phase == :before_a_melt { whole_growth(self) } else { 0 }
+
   if @phase == :before_a_melt { @growth_at_rates(@length_ms) } else { 0 }
+}
+
+// The span's time times its mean rate, or 0 if that's unknown.
+spec fn whole_growth(span: Span) -> Int {
+  (first, last) = span.rates else return 0
+  (first + last) * 1000 * span.length_ms / (2 * 3_600_000)
 }
 
 pub fn Span.reach_after(self) -> Size { @reach_before + @growth() }
