@@ -1,55 +1,119 @@
 # Crystal Glaze Preview
 
-Turns a kiln schedule and the growth rates from your test tiles into a picture of the ringed
-crystals that might bloom on a mug. It reports the coverage and the cause of each ring, and flags
-every temperature that your tiles don't cover.
+A crystalline glaze grows flowerlike crystals while the kiln is held hot, and each change in
+temperature leaves a ring. This command shows you what might bloom on a mug before you fire it. You
+give it your kiln's schedule and the growth rates from your test tiles. It draws the mug's unrolled
+wall, reports the coverage and the cause of each ring, and flags every temperature that your tiles
+don't cover.
 
-    stet build                                                     # writes tmp/main
-    tmp/main examples/cobalt.plan                                  # prints the report
-    tmp/main examples/cobalt.plan -o tmp/mug.svg                   # a page: wall, chart and report
-    tmp/main examples/cobalt.plan -o tmp/mug.ppm --width 3000 --luck 7   # the wall alone
+## Your first preview
 
-`--width` is the number of pixels around the mug. Another `--luck` starts other crystals by chance.
-The exit code is 0 even with flags, 1 for a mistake in the plan, and 2 for a bad option or file.
-Some viewers refuse an SVG whose wall has over 2.5 million pixels. Open it in a browser, or save a
-PPM.
-
-## The plan
+Save this plan as `mug.plan`, in this folder:
 
     mug 82 mm across 95 mm tall
-    glaze copper                  # colors only: cobalt (the default), copper, iron or rose
-    degrees C                     # or F, for every temperature and pace
-    tile 1000 grows 1.6 mm/h      # how fast a crystal's radius grew, out to its longest fibers
+    glaze copper
+
+    # How fast a crystal's radius grew on each test tile.
+    tile 1000 grows 1.6 mm/h
     tile 1100 grows 7 mm/h
-    chance 2.5                    # crystals started on 100 cm² in an hour of growth (3 by default)
-    seed 60 mm around 45 mm up    # to the right from the seam, and up from the foot
+
+    chance 2.5
+    seed 60 mm around 45 mm up
 
     start 20
-    melt 1270 at 150/h            # a ramp that melts the glaze: nothing grows until it ends
+    melt 1270 at 150/h
     ramp 1090 at 400/h
     hold 2 h
     ramp 1010 at 300/h
     hold 45 min
+    ramp 600 at 150/h
 
-It needs a mug, a tile, a start and a step. Between tiles, the rate follows a straight line. Each
-hold or ramp that grows anything leaves a ring, and cooler rings are paler. In the report, "Out to"
-is the ring's outer radius on a seeded crystal that meets nothing, and "Line" is its line in the
-plan.
+Then build the program, which you only need to do once, and run it:
 
-Your *growing range* runs from the coolest tile that grows to the hottest, and on to the next tile at
-each end, if there is one. If no tile grows, it spans them all. The rings' colors span that range, and
-a chart with rings closes in on it. So a tile outside it, such as `tile 20 grows 0 mm/h` beside one of
-0 mm/h at 980, stops the flags on a cold kiln and leaves the wall as it was. The chart is pink only
-where no tile covers.
+    stet build
+    tmp/main mug.plan -o mug.svg
+
+It prints this report:
+
+    Coverage: 20.1% of the wall (189,897 of 944,000 pixels)
+    Crystals: 20 by chance, and 1 from your 1 seed
+
+    Ring    Out to  Of wall  Line  Cause
+       1   0.17 mm    <0.1%    13  cooled from 1100 to 1090 °C in 2 min
+       2  13.09 mm    12.3%    14  held at 1090 °C for 2 h
+       3  14.23 mm     2.9%    15  cooled from 1090 to 1010 °C in 16 min
+       4  15.84 mm     4.6%    16  held at 1010 °C for 45 min
+       5  15.96 mm     0.4%    17  cooled from 1010 to 1000 °C in 4 min
+
+    Your tiles cover 1000 to 1100 °C. Growth outside that is unknown, and none is drawn.
+    Flag         Time   Line  Temperature
+       1    0:00-6:32     12  cooler than any tile, down to 20 °C
+       2    7:12-8:46  12-13  hotter than any tile, up to 1270 °C
+       3  11:52-14:32     17  cooler than any tile, down to 600 °C
+
+Open `mug.svg` in a browser to see the wall, a chart of the firing and the same report.
+
+Each hold or ramp that grows anything leaves a ring, and cooler rings are paler. "Out to" is the
+ring's outer radius on a seeded crystal that meets nothing, "Of wall" is the share of the wall that
+the ring covers in all the crystals together, and "Line" is its line in the plan. A flag is a time
+when the kiln is cooler or hotter than any of your tiles, so most whole firings have a few.
+
+There are two longer plans in examples/. [How far to trust it](#how-far-to-trust-it) says what is
+proved and what is only tested.
+
+## The command
+
+- `-o` saves a picture. A name that ends in `.svg` gets the whole page, and one that ends in `.ppm`
+  gets the wall alone. Without `-o`, the command only prints the report.
+- `--width` sets the number of pixels around the mug, which is 1600 by default. Some viewers refuse an
+  SVG whose wall has over 2.5 million pixels, so open a large one in a browser, or save a PPM.
+- `--luck` takes a whole number, which is 1 by default. Another number starts other crystals by chance.
+
+The exit code is 0 even with flags or warnings, 1 for a mistake in the plan, and 2 for a bad option or
+file.
+
+## The plan
+
+A plan has one fact or one step on each line, and `#` begins a comment. It needs a mug, a tile, a
+start and a step.
+
+| Line | What it does |
+|-|-|
+| `mug 82 mm across 95 mm tall` | It gives the mug's diameter and height. |
+| `glaze copper` | It chooses only the colors: `cobalt` (the default), `copper`, `iron` or `rose`. |
+| `degrees F` | It puts every temperature and pace in °F. The default is `degrees C`. |
+| `tile 1000 grows 1.6 mm/h` | It says how fast a crystal's radius grew, out to its longest fibers. |
+| `chance 2.5` | It says how many crystals start on 100 cm² in an hour of growth. The default is 3. |
+| `seed 60 mm around 45 mm up` | It seeds a crystal, to the right from the seam and up from the foot. |
+| `start 20` | It gives the kiln's first temperature, and comes before the steps. |
+| `ramp 1090 at 400/h` | This step heats or cools to a temperature, at so many degrees an hour. |
+| `melt 1270 at 150/h` | This step is a ramp that melts the glaze. Nothing grows until the last one ends. |
+| `hold 2 h` or `hold 45 min` | This step keeps the temperature where it is. |
+
+You can also mark [unglazed bands](#unglazed-bands) and enter [your kiln's pace](#your-kilns-pace).
+
+## Your tiles and the growing range
+
+Between two tiles, the rate follows a straight line. Your *growing range* runs from the coolest tile
+that grows to the hottest, and on to the next tile at each end, if there is one. If no tile grows, it
+spans them all. The rings' colors span that range, and a chart with rings closes in on it. The chart
+is pink only where no tile covers.
+
+You can stop the flags on a cold kiln with `tile 20 grows 0 mm/h`. But if that's your only cold tile,
+it's inside the growing range, so crystals grow all the way down to 20 and the rings come out nearly
+one color. Add another just below where growth starts, such as `tile 980 grows 0 mm/h`. The tile at 20
+is then outside the range, and has no effect on the wall.
 
 ## Warnings
 
-These come after the flags, in this order, on the plan's scale, whether or not any crystal started.
+The report can give three warnings. They come after the flags, in this order and on the plan's scale,
+whether or not any crystal started.
 
     Line 10 is a `melt`, so all that grew before it is gone.
 
-This names the last `melt`, if any hold or cooling `ramp` before it would have grown something. And
-if a plan has a `melt` and no rings, the report says that nothing grows after the last `melt`.
+This names the last `melt`, if any hold or cooling `ramp` before it would have grown something. If a
+plan has a `melt` and no rings, the report says that nothing grows after the last `melt`, even if no
+tile grows.
 
     Line 8 heats to 1270 °C, which may melt what has grown. If so, write it as `melt`.
 
@@ -127,7 +191,8 @@ with none of these notes, or that takes no time, has no row.
 A *stretch* here is a hold, or a part of a ramp or melt that keeps one pace and passes no tile's
 temperature.
 
-Proved, for every plan once it has been read, and every width and luck that isn't refused:
+These rules are proved for every plan once it has been read, and for every width and luck that isn't
+refused:
 - **The firing is your schedule.** It has each step in order, at that step's temperatures. Each hold
   has its whole time, and nothing grows until the last `melt` has ended.
 - **No invented paces.** Every degree of a ramp or melt goes at your number or at the pace that you
@@ -162,33 +227,40 @@ Proved, for every plan once it has been read, and every width and luck that isn'
 No proof covers how the report is printed or the pictures are drawn, or shows that the program never
 crashes or always finishes.
 
-Checked on every run: the limits on pixels and chance crystals, that each seed and each band is on
-the mug, and that a step at full has a measured pace all the way.
+Every run checks the limits on pixels and chance crystals, that each seed and each band is on the mug,
+and that a step at full has a measured pace all the way.
 
-Only tested:
-- Reading the plan and the options, and naming the line of a mistake.
-- That the crystals are the same, pixel for pixel, as with each true pace written out as a ramp; and
-  that a change of pace makes no new ring.
-- How long a crystal takes to reach a pixel, which "First come" and "No crystal is too large" rely
-  on. That means turning pixels into millimeters, and shaping the petals, whose slowest fibers take
-  up to 30% longer than your tiles say. So it isn't proved that crystals are large enough.
-- That moving the seam changes nothing.
-- That chance starts crystals only while they can grow, and so none before the melt or outside your
-  tiles. Also how often and where it does, that each gets just the growth after its start, and that
-  bands don't move its spots.
-- The counts of crystals and of unglazed pixels.
-- The report's words and figures. Its rings and flags are compared with a kiln that's followed a
-  minute at a time, and its last part with one that's followed a degree at a time.
-- That each warning is printed just when its rule says, with the right line and temperature, and the
+The rest is only tested:
+- The plan and the options are read as described, and a mistake's line is named. The first preview
+  above runs just as it's shown.
+- The crystals are the same, pixel for pixel, as with each true pace written out as a ramp. A change
+  of pace makes no new ring.
+- A crystal takes the right time to reach a pixel, which "First come" and "No crystal is too large"
+  rely on. That means turning pixels into millimeters, and shaping the petals, whose slowest fibers
+  take up to 30% longer than your tiles say. So it isn't proved that crystals are large enough.
+- Moving the seam changes nothing.
+- Chance starts crystals only while they can grow, and so none before the melt or outside your tiles.
+  It starts them at your rate and evenly over the wall, each gets just the growth after its start, and
+  bands don't move their spots.
+- The counts of crystals and of unglazed pixels are right.
+- The report has the right words and figures. Its rings and flags are compared with a kiln that's
+  followed a minute at a time, and its last part with one that's followed a degree at a time.
+- Each warning is printed just when its rule says, with the right line and temperature, and so is the
   reason for no rings. These are compared with a model of the rules, on generated tiles and schedules.
-- That the colors and the chart span your growing range, and that a tile outside it never changes the
-  picture of the wall.
-- The pictures: that they show just the pixels that are counted, each in its own crystal and in the
-  color of the temperature at which it grew, with lines between rings and grooves between crystals,
-  in the plan's glaze; that unglazed rows are plain clay; and the page's ruler and chart, with its
-  thick lines. Finer points of their looks, such as the glaze's streaks and the page's margins,
-  aren't tested.
-- The largest picture, by slow/largest.sh, in about two minutes.
+- The colors and the chart span your growing range, and a tile outside it never changes the picture of
+  the wall.
+- The pictures show just the pixels that are counted, each in its own crystal and in the color of the
+  temperature at which it grew, in the plan's glaze. There are lines between rings and grooves between
+  crystals, and unglazed rows are plain clay. The page's ruler and chart are right, and so are the
+  chart's thick lines. Finer points, such as the glaze's streaks and the page's margins, aren't tested.
+- The largest picture can be made. slow/largest.sh tries that, in about two minutes.
 
 The petals, the colors and `chance` aren't measured from anything. It's a preview of what might
 bloom, and hasn't been compared with a real firing.
+
+## Working on the program
+
+`stet prove` proves the claims, and `stet test --scripts` runs the tests. NOTES.md has the rules that
+must always hold, and the finer ones that this page leaves out. In src/, a module's tests are beside
+it, with the whole reports on its subject. The three files that end in `_model.tests` generate
+schedules and work out the answers their own slow way, so they must never share code with the program.
